@@ -1,0 +1,9 @@
+// The three moving firms.
+import ./town { Place }
+
+// A firm's one wagon starts and ends the day at its yard.
+pub table Firm | title: Str | yard: Place {
+  you          | "You"      | Place { column: 4, row: 4 }
+  ox           | "Ox"       | Place { column: 2, row: 1 }
+  swift        | "Swift"    | Place { column: 7, row: 2 }
+}
