@@ -7,3 +7,14 @@ pub table Firm | title: Str | yard: Place {
   ox           | "Ox"       | Place { column: 2, row: 1 }
   swift        | "Swift"    | Place { column: 7, row: 2 }
 }
+
+// One value for each firm.
+pub data ByFirm<T> { you: T, ox: T, swift: T }
+
+pub fn ByFirm.of(self, firm: Firm) -> edit T {
+  match firm {
+    :you => @you
+    :ox => @ox
+    :swift => @swift
+  }
+}

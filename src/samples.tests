@@ -1,5 +1,7 @@
 // Helpers for writing small towns in tests.
-import ./town { Job, Place }
+import ./day { Route, Stop }
+import ./firms { ByFirm }
+import ./town { Job, Place, Town }
 
 // Reads a place's name, such as "C4".
 pub fn at(name: Str) -> Place {
@@ -16,4 +18,16 @@ pub fn move(
   due: Int = 1439,
 ) -> Job {
   Job { number, from: at(from), to: at(to), rooms, ready, due }
+}
+
+// Reads routes such as "+1 +2 -2 -1", where + loads a job and - unloads it.
+pub fn routes_in(town: Town, you: Str = "", ox: Str = "", swift: Str = "") -> ByFirm<Route> {
+  ByFirm { you: route_in(town, you), ox: route_in(town, ox), swift: route_in(town, swift) }
+}
+
+pub fn route_in(town: Town, stops: Str) -> Route {
+  stops.words().map(word => {
+    number = word.to_int() else panic("a stop is a signed job number")
+    Stop { work: if number > 0 { :load } else { :unload }, job: town.jobs[number.abs() - 1] }
+  })
 }

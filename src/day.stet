@@ -1,0 +1,161 @@
+// Runs the three wagons' routes together, since one may have to wait for another to empty a home.
+import ./firms { ByFirm, Firm }
+import ./town { Job, Place, Town, day_starts, miles_between, minutes_per_mile, wagon_capacity }
+
+pub type Work = load | unload
+pub data Stop { work: Work, job: Job }
+pub type Route = List<Stop>
+
+// A stop with its times. `miles` is the drive that leads to it.
+pub data Visit { stop: Stop, miles: Int, arrives: Int, starts: Int, ends: Int }
+
+// A timetable that the wagons can really follow. Quotes are priced from one, and the last one is
+// the day that's run.
+pub type Day { pub readonly town: Town, pub readonly trips: ByFirm<List<Visit>> }
+  // No wagon carries more than it holds.
+  claim every firm: Firm { stays_within_capacity(@trips.of(firm)) }
+  // A wagon drives to one stop at a time, so its visits happen in the order in which they're
+  // listed.
+  claim every firm: Firm { keeps_time(firm, @trips.of(firm)) }
+  // No wagon starts to unload until everyone who lived in that home has been loaded.
+  claim every firm: Firm {
+    every visit in @trips.of(firm) {
+      every tenant in @town.jobs {
+        if visit.stop.work == :unload and tenant.from == visit.stop.job.to {
+          is_loaded_by(@trips, tenant, visit.starts)
+        }
+      }
+    }
+  }
+
+spec fn stays_within_capacity(trip: [Visit]) -> Bool {
+  every done in 0..=trip.size {
+    trip[..done].sum(visit => match visit.stop.work {
+      :load => Int(visit.stop.job.rooms)
+      :unload => -visit.stop.job.rooms
+    }) <= wagon_capacity
+  }
+}
+
+spec fn keeps_time(firm: Firm, trip: [Visit]) -> Bool {
+  every i, visit in trip {
+    origin = if i == 0 { firm.yard } else { trip[i - 1].stop.place() }
+    leaves = if i == 0 { day_starts } else { trip[i - 1].ends }
+    visit.miles == miles_between(origin, visit.stop.place())
+      and visit.arrives == leaves + visit.miles * minutes_per_mile
+      and visit.arrives <= visit.starts < visit.ends
+  }
+}
+
+spec fn is_loaded_by(trips: ByFirm<List<Visit>>, job: Job, time: Int) -> Bool {
+  any firm: Firm {
+    any visit in trips.of(firm) {
+      visit.stop.work == :load and visit.stop.job == job and visit.ends <= time
+    }
+  }
+}
+
+pub fn Stop.place(self) -> Place {
+  if @work == :load { @job.from } else { @job.to }
+}
+
+pub fn Stop.rooms_added(self) -> Int {
+  if @work == :load { @job.rooms } else { -@job.rooms }
+}
+
+// Returns the day on which nobody has any work.
+pub fn Day.new(town: Town) -> Day { Day { town, trips: ByFirm { you: [], ox: [], swift: [] } } }
+
+pub fn Day.route(self, firm: Firm) -> Route { @trips.of(firm).map(visit => visit.stop) }
+
+pub fn Day.routes(self) -> ByFirm<Route> {
+  ByFirm { you: @route(:you), ox: @route(:ox), swift: @route(:swift) }
+}
+
+// Makes each stop as early as it can be made. Returns none if a wagon would be overloaded, or would
+// wait forever for a home to be emptied.
+pub fn run(town: Town, routes: ByFirm<Route>) -> Day? {
+  claim if result is some(day) {
+    day.town == town and every firm: Firm { day.route(firm) == routes.of(firm) }
+  }
+
+  var day = Day.new(town)
+  while day.advance(routes) {
+    invariant day.town == town and follows(day, routes)
+  }
+
+  if Firm.all.any(firm => day.trips.of(firm).size < routes.of(firm).size) { return none }
+  day
+}
+
+// Takes one wagon to the next stop on its route. Returns false if none of them can go on.
+fn Day.advance(edit self, routes: ByFirm<Route>) -> Bool {
+  proved require follows(self, routes)
+  claim @town == old @town and follows(self, routes)
+
+  for firm in Firm.all {
+    invariant self == old self
+
+    stop = routes.of(firm).get(@trips.of(firm).size) else continue
+    if @add_visit(firm, stop) { return true }
+  }
+
+  false
+}
+
+spec fn follows(day: Day, routes: ByFirm<Route>) -> Bool {
+  every firm: Firm {
+    day.trips.of(firm).size <= routes.of(firm).size
+      and every i, visit in day.trips.of(firm) { visit.stop == routes.of(firm)[i] }
+  }
+}
+
+// Sends the firm's wagon on to this stop. Returns false if it can't do the work there yet.
+fn Day.add_visit(edit self, firm: Firm, stop: Stop) -> Bool {
+  claim if not result { self == old self }
+  claim @town == old @town
+  claim every other: Firm {
+    if other != firm { @trips.of(other) == (old @trips).of(other) }
+  }
+
+  claim if result {
+    @trips.of(firm).last() is some(visit)
+      and visit.stop == stop
+      and @trips.of(firm) == (old @trips).of(firm) + [visit]
+  }
+
+  trip = @trips.of(firm)
+  if rooms_aboard(trip) + stop.rooms_added() > wagon_capacity { return false }
+  earliest = @earliest_start(stop) else return false
+
+  miles = miles_between(last_place(firm, trip), stop.place())
+  arrives = (trip.last()?.ends else day_starts) + miles * minutes_per_mile
+  starts = max(arrives, earliest)
+  ends = starts + stop.job.handling_minutes()
+  @trips.of(firm).push(Visit { stop, miles, arrives, starts, ends })
+  true
+}
+
+// Returns none if the stop is at a home that nobody has emptied so far.
+fn Day.earliest_start(self, stop: Stop) -> Int? {
+  if stop.work == :load { return stop.job.ready }
+  tenant = @town.tenant(stop.job.to) else return day_starts
+  @loaded_at(tenant)
+}
+
+fn Day.loaded_at(self, job: Job) -> Int? {
+  for firm in Firm.all {
+    for visit in @trips.of(firm) {
+      if visit.stop == Stop { work: :load, job } { return visit.ends }
+    }
+  }
+
+  none
+}
+
+// Returns the wagon's load after these visits.
+pub fn rooms_aboard(trip: [Visit]) -> Int { trip.sum(visit => visit.stop.rooms_added()) }
+
+fn last_place(firm: Firm, trip: [Visit]) -> Place {
+  if trip.last() is some(visit) { visit.stop.place() } else { firm.yard }
+}

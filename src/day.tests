@@ -1,0 +1,104 @@
+import random
+import ./leases
+import ./samples { move, routes_in }
+
+fn day_of(town: Town, you: Str = "", ox: Str = "", swift: Str = "") -> Day {
+  run(town, routes_in(town, you, ox, swift)) else panic("these routes can be driven")
+}
+
+fn times(visit: Visit) -> (Int, Int, Int) { (visit.arrives, visit.starts, visit.ends) }
+
+test "a wagon that's early waits for the window to open" {
+  town = Town { jobs: [move(1, "E3", "H3", rooms: 3, ready: 540)] }
+  expect day_of(town, "+1 -1").trips.you.map(times) == [(488, 540, 552), (564, 564, 576)]
+}
+
+test "a wagon can be exactly full, and no fuller" {
+  town = Town { jobs: [move(1, "A1", "B1", 5), move(2, "A2", "B2", 3), move(3, "A3", "B3", 4)] }
+  expect run(town, routes_in(town, "+1 +2 -1 -2")) is not none
+  expect run(town, routes_in(town, "+1 +3 -1 -3")) is none
+  expect run(town, routes_in(town, "+1 -1 +3 -3")) is not none
+}
+
+test "a wagon waits at the door until a rival has emptied the home" {
+  town = Town { jobs: [move(1, "E4", "A1", rooms: 2, ready: 600), move(2, "E3", "E4")] }
+  expect times(day_of(town, you: "+2 -2", swift: "+1 -1").trips.you[1]) == (496, 608, 612)
+  expect run(town, routes_in(town, you: "+2 -2")) is none
+  expect run(town, routes_in(town, you: "+2 -2 +1 -1")) is none
+  expect run(town, routes_in(town, you: "+2 +1 -2 -1")) is not none
+}
+
+test "two wagons can't each wait for the other" {
+  town = Town {
+    jobs: [move(1, "A1", "A2"), move(2, "B1", "B2"), move(3, "C1", "A1"), move(4, "D1", "B1")],
+  }
+
+  expect run(town, routes_in(town, you: "+3 -3 +2 -2", ox: "+4 -4 +1 -1")) is none
+  expect run(town, routes_in(town, you: "+3 +2 -3 -2", ox: "+4 -4 +1 -1")) is not none
+}
+
+data ModelWagon { place: Place, busy_until: Int = 480, rooms: Int = 0, ends: List<Int> = [] }
+
+// Acts out the day a minute at a time, and returns when each firm finishes each of its stops.
+fn act_out(town: Town, routes: ByFirm<Route>) -> List<List<Int>>? {
+  var wagons = Firm.all.map(firm => ModelWagon { place: firm.yard })
+  var occupied_until = Map.of(town.jobs, job => (job.from, 9999))
+  for now in 480..3500 {
+    for firm in Firm.all {
+      edit wagon = wagons[Int(firm)]
+      if now < wagon.busy_until { continue }
+      stop = routes.of(firm).get(wagon.ends.size) else continue
+      job = stop.job
+      goal = if stop.work == :load { job.from } else { job.to }
+      if wagon.place != goal {
+        if wagon.place.column != goal.column {
+          wagon.place.column += (goal.column - wagon.place.column).sign()
+        } else {
+          wagon.place.row += (goal.row - wagon.place.row).sign()
+        }
+
+        wagon.busy_until = now + 4
+        continue
+      }
+
+      if stop.work == :load {
+        if now < job.ready or wagon.rooms + job.rooms > 8 { continue }
+        wagon.rooms += job.rooms
+        occupied_until[goal] = now + 4 * job.rooms
+      } else {
+        if now < (occupied_until.get(goal) else 0) { continue }
+        wagon.rooms -= job.rooms
+      }
+
+      wagon.busy_until = now + 4 * job.rooms
+      wagon.ends.push(wagon.busy_until)
+    }
+  }
+
+  if Firm.all.any(firm => wagons[Int(firm)].ends.size < routes.of(firm).size) { return none }
+  wagons.map(wagon => wagon.ends)
+}
+
+test "random routes run just as they do when they're acted out" {
+  var driven = 0
+  for seed in 0..200 {
+    var rng = random.new(seed)
+    town = leases.draw_town(edit rng)
+    var routes = routes_in(town)
+    for job in town.jobs {
+      edit route = routes.of(Firm.all[rng.below(3)])
+      load_at = rng.below(route.size + 1)
+      route.insert(rng.between(load_at, min(load_at + 1, route.size)), Stop { work: :unload, job })
+      route.insert(load_at, Stop { work: :load, job })
+      ends = run(town, routes).map(day => {
+        Firm.all.map(firm => day.trips.of(firm).map(visit => visit.ends))
+      })
+
+      if ends is none or job.number % 4 == 0 { expect ends == act_out(town, routes) }
+      if ends is none { break }
+      driven += 1
+    }
+  }
+
+  expect driven > 800
+}
