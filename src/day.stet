@@ -156,6 +156,7 @@ fn Day.loaded_at(self, job: Job) -> Int? {
 // Returns the wagon's load after these visits.
 pub fn rooms_aboard(trip: [Visit]) -> Int { trip.sum(visit => visit.stop.rooms_added()) }
 
-fn last_place(firm: Firm, trip: [Visit]) -> Place {
+// Returns where the wagon is after these visits.
+pub fn last_place(firm: Firm, trip: [Visit]) -> Place {
   if trip.last() is some(visit) { visit.stop.place() } else { firm.yard }
 }

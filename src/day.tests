@@ -1,10 +1,6 @@
 import random
 import ./leases
-import ./samples { move, routes_in }
-
-fn day_of(town: Town, you: Str = "", ox: Str = "", swift: Str = "") -> Day {
-  run(town, routes_in(town, you, ox, swift)) else panic("these routes can be driven")
-}
+import ./samples { day_of, move, routes_in }
 
 fn times(visit: Visit) -> (Int, Int, Int) { (visit.arrives, visit.starts, visit.ends) }
 

@@ -8,6 +8,12 @@ pub table Firm | title: Str | yard: Place {
   swift        | "Swift"    | Place { column: 7, row: 2 }
 }
 
+pub table Firm.rivals(self) -> [Firm; 2] {
+  :you   => [:ox, :swift]
+  :ox    => [:you, :swift]
+  :swift => [:you, :ox]
+}
+
 // One value for each firm.
 pub data ByFirm<T> { you: T, ox: T, swift: T }
 

@@ -1,5 +1,5 @@
 // Helpers for writing small towns in tests.
-import ./day { Route, Stop }
+import ./day { Day, Route, Stop, run }
 import ./firms { ByFirm }
 import ./town { Job, Place, Town }
 
@@ -30,4 +30,8 @@ pub fn route_in(town: Town, stops: Str) -> Route {
     number = word.to_int() else panic("a stop is a signed job number")
     Stop { work: if number > 0 { :load } else { :unload }, job: town.jobs[number.abs() - 1] }
   })
+}
+
+pub fn day_of(town: Town, you: Str = "", ox: Str = "", swift: Str = "") -> Day {
+  run(town, routes_in(town, you, ox, swift)) else panic("these routes can be driven")
 }

@@ -1,0 +1,35 @@
+// What a day costs each firm, in whole dollars.
+import ./day { Day, Visit, last_place, rooms_aboard }
+import ./firms { Firm }
+import ./town { miles_between }
+
+pub const fine_per_minute = 2
+
+// What a firm pays to drive a mile. Each firm knows only its own.
+pub const lowest_rate = 8
+pub const highest_rate = 12
+pub type Rate = Int where lowest_rate <= it <= highest_rate
+
+pub fn minutes_late(visit: Visit) -> Int {
+  if visit.stop.work == :unload { max(visit.ends - visit.stop.job.due, 0) } else { 0 }
+}
+
+pub fn fines(day: Day, firm: Firm) -> Int { day.trips.of(firm).sum(minutes_late) * fine_per_minute }
+
+pub fn miles_home(day: Day, firm: Firm) -> Int {
+  miles_between(last_place(firm, day.trips.of(firm)), firm.yard)
+}
+
+pub fn miles(day: Day, firm: Firm) -> Int {
+  day.trips.of(firm).sum(visit => visit.miles) + miles_home(day, firm)
+}
+
+pub fn empty_miles(day: Day, firm: Firm) -> Int {
+  trip = day.trips.of(firm)
+  var empty = miles_home(day, firm)
+  for done, visit in trip {
+    if rooms_aboard(trip[..done]) == 0 { empty += visit.miles }
+  }
+
+  empty
+}

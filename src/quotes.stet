@@ -1,0 +1,111 @@
+// Prices a job by fitting it into a wagon's route.
+import ./costs { Rate, fines, miles }
+import ./day { Day, Route, Stop, run }
+import ./firms { Firm }
+import ./town { Job }
+
+// What it costs a firm to take on one more job. `day` is the timetable that achieves it.
+pub data Quote {
+  day: Day,
+  rate: Rate,
+  extra_miles: Int,
+  own_fines: Int,
+  rivals_fines: Int,  // A firm pays the fines of the wagons that it holds up.
+}
+
+pub fn Quote.cost(self) -> Int { @extra_miles * @rate + @own_fines + @rivals_fines }
+
+// Returns the cheapest way to fit the job's two stops among the firm's others, or none if there's
+// no way, as when nobody has yet been hired to empty the home that it goes to.
+pub fn quote(day: Day, firm: Firm, rate: Rate, job: Job) -> Quote? {
+  // The quote is exactly what its timetable adds to the costs.
+  claim if result is some(found) {
+    found.rate == rate and found.cost() == added_cost(day, found.day, firm, rate)
+  }
+
+  // That timetable has the firm's old stops and the job's two, and the rivals' routes as they were.
+  claim if result is some(found) { takes_on(day, found.day, firm, job) }
+
+  // No other places for the two stops would be cheaper.
+  claim every load_at in 0..=day.route(firm).size {
+    every unload_at in load_at..=day.route(firm).size {
+      is_no_dearer(result, quote_at(day, firm, rate, job, load_at, unload_at))
+    }
+  }
+
+  var best: Quote? = none
+  stops = day.route(firm).size
+  for load_at in 0..stops + 1 {
+    invariant every i in 0..load_at {
+      every j in i..=stops { is_no_dearer(best, quote_at(day, firm, rate, job, i, j)) }
+    }
+
+    spec best_before = best
+    for unload_at in load_at..stops + 1 {
+      invariant is_no_dearer(best, best_before)
+      invariant every j in load_at..unload_at {
+        is_no_dearer(best, quote_at(day, firm, rate, job, load_at, j))
+      }
+
+      candidate = quote_at(day, firm, rate, job, load_at, unload_at) else continue
+      if best is some(so_far) and so_far.cost() <= candidate.cost() { continue }
+      best = candidate
+    }
+  }
+
+  best
+}
+
+// The two positions count the old stops that come before the loading, and before the unloading.
+fn quote_at(day: Day, firm: Firm, rate: Rate, job: Job, load_at: Size, unload_at: Size) -> Quote? {
+  require load_at <= unload_at <= day.route(firm).size
+  claim if result is some(found) {
+    found.rate == rate and found.cost() == added_cost(day, found.day, firm, rate)
+  }
+
+  claim if result is some(found) { takes_on(day, found.day, firm, job) }
+
+  var routes = day.routes()
+  routes.of(firm).insert(unload_at, Stop { work: :unload, job })
+  routes.of(firm).insert(load_at, Stop { work: :load, job })
+  changed = try run(day.town, routes)
+  prove adds_job(day.route(firm), changed.route(firm), job, load_at, unload_at)
+  Quote {
+    rate,
+    extra_miles: miles(changed, firm) - miles(day, firm),
+    own_fines: fines(changed, firm) - fines(day, firm),
+    rivals_fines: firm.rivals().sum(rival => fines(changed, rival) - fines(day, rival)),
+    day: changed,
+  }
+}
+
+spec fn is_no_dearer(offer: Quote?, alternative: Quote?) -> Bool {
+  other = alternative else return true
+  offer is some(found) and found.cost() <= other.cost()
+}
+
+pub spec fn added_cost(before: Day, after: Day, firm: Firm, rate: Int) -> Int {
+  (miles(after, firm) - miles(before, firm)) * rate + all_fines(after) - all_fines(before)
+}
+
+pub spec fn all_fines(day: Day) -> Int { fines(day, :you) + fines(day, :ox) + fines(day, :swift) }
+
+pub spec fn takes_on(before: Day, after: Day, firm: Firm, job: Job) -> Bool {
+  after.town == before.town
+    and (every other: Firm {
+      if other != firm { after.route(other) == before.route(other) }
+    })
+    and any load_at: Int, unload_at: Int {
+      adds_job(before.route(firm), after.route(firm), job, load_at, unload_at)
+    }
+}
+
+spec fn adds_job(before: [Stop], after: [Stop], job: Job, load_at: Int, unload_at: Int) -> Bool {
+  0 <= load_at <= unload_at <= before.size
+    and after
+      == before[..load_at]
+        + [Stop { work: :load, job }]
+        + before[load_at..unload_at]
+        + [Stop { work: :unload, job }]
+        + before[unload_at..]
+}
