@@ -33,3 +33,16 @@ pub fn empty_miles(day: Day, firm: Firm) -> Int {
 
   empty
 }
+
+// A wagon that's only held up drives no farther.
+pub proof fn same_route_same_miles(a: Day, b: Day, firm: Firm) {
+  require a.route(firm) == b.route(firm)
+  claim miles(a, firm) == miles(b, firm)
+
+  spec first = a.trips.of(firm)
+  spec second = b.trips.of(firm)
+  prove first.size == second.size
+  prove every i in 0..first.size { first[i].stop == second[i].stop }
+  prove every i in 0..first.size { first[i].miles == second[i].miles }
+  prove first.sum(visit => visit.miles) == second.sum(visit => visit.miles)
+}

@@ -1,0 +1,39 @@
+// Decides who wins a job.
+import ./firms { ByFirm, Firm }
+
+pub type Bid = Int where it >= 0  // This is in whole dollars.
+
+// The player may pass, but the computer firms always bid, so every job is sold.
+pub data Bids { you: Bid?, ox: Bid, swift: Bid }
+
+pub table Bids.of(self, firm: Firm) -> Bid? {
+  _ | :you   => @you
+  _ | :ox    => @ox
+  _ | :swift => @swift
+}
+
+// Lists the firms in the order in which they win ties: fewest jobs first, and then as they're
+// listed.
+pub fn tie_order(jobs_won: ByFirm<Int>) -> List<Firm> {
+  Firm.all.sorted_by(firm => jobs_won.of(firm))
+}
+
+// Returns the winner, and its bid.
+pub fn lowest_bid(bids: Bids, jobs_won: ByFirm<Int>) -> (Firm, Bid) {
+  claim bids.of(result.0) == result.1
+  claim every other: Firm {
+    if bids.of(other) is some(bid) { result.1 <= bid }
+  }
+
+  claim every other: Firm {
+    if other != result.0 and bids.of(other) == result.1 {
+      jobs_won.of(result.0) < jobs_won.of(other)
+        or (jobs_won.of(result.0) == jobs_won.of(other) and Int(result.0) < Int(other))
+    }
+  }
+
+  price = min(bids.you else bids.ox, min(bids.ox, bids.swift))
+  winner = tie_order(jobs_won).first_where(firm => bids.of(firm) == price)
+    else panic("the lowest bid is somebody's")
+  (winner, price)
+}

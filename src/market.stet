@@ -1,0 +1,107 @@
+// What every firm can see: the jobs sold so far, and the routes. No firm's rate is kept here.
+import ./auction { Bid, Bids, lowest_bid }
+import ./costs { Rate, fines, miles, same_route_same_miles }
+import ./day { Day }
+import ./firms { ByFirm, Firm }
+import ./quotes { Quote, added_cost, all_fines, quote, takes_on }
+import ./town { Job, Town }
+
+pub data Sale { job: Job, bids: Bids, winner: Firm, price: Bid }
+
+pub type Market {
+  pub readonly day: Day,
+  pub readonly sales: List<Sale>,
+  // What each firm is owed for being held up, less what it owes for holding up the others.
+  pub readonly holdups: ByFirm<Int>,
+}
+  // Whatever one firm is paid for a holdup, another pays.
+  claim @holdups.you + @holdups.ox + @holdups.swift == 0
+
+pub fn Market.new(town: Town) -> Market {
+  Market { day: Day.new(town), sales: [], holdups: ByFirm { you: 0, ox: 0, swift: 0 } }
+}
+
+// Returns the jobs that are still to be sold, beginning with the one that's up for bids.
+pub fn Market.unsold(self) -> [Job] { @day.town.jobs[@sales.size..] }
+
+pub fn Market.jobs_won(self) -> ByFirm<Int> {
+  ByFirm {
+    you: @sales.count(sale => sale.winner == :you),
+    ox: @sales.count(sale => sale.winner == :ox),
+    swift: @sales.count(sale => sale.winner == :swift),
+  }
+}
+
+pub fn Market.fees(self, firm: Firm) -> Int {
+  @sales.sum(sale => if sale.winner == firm { sale.price } else { 0 })
+}
+
+// Returns what the firm makes if the day is run as it's now planned.
+pub fn Market.profit(self, firm: Firm, rate: Rate) -> Int {
+  @fees(firm) + @holdups.of(firm) - miles(@day, firm) * rate - fines(@day, firm)
+}
+
+// Quotes the job that's up for bids.
+pub fn Market.next_quote(self, firm: Firm, rate: Rate) -> Quote {
+  claim result.cost() == added_cost(@day, result.day, firm, rate)
+  claim takes_on(@day, result.day, firm, @unsold()[0])
+
+  // The wagon is empty at the end of its route, where nobody waits for it, and whoever has to
+  // vacate the home was sold earlier.
+  quote(@day, firm, rate, @unsold()[0]) else panic("the next job fits at the end of any route")
+}
+
+// Gives the next job to the lowest bidder, which takes the route that it was quoted.
+pub fn Market.sell(edit self, bids: Bids, rates: ByFirm<Rate>) -> Sale {
+  require not @unsold().is_empty()
+  claim (result.winner, result.price) == lowest_bid(bids, (old self).jobs_won())
+  claim result.job == (old self).unsold()[0] and @sales == old @sales + [result]
+  claim @day == (old self).next_quote(result.winner, rates.of(result.winner)).day
+  claim takes_on(old @day, @day, result.winner, result.job)
+
+  // The winner gains its bid less its quote.
+  claim @profit(result.winner, rates.of(result.winner))
+      - (old self).profit(result.winner, rates.of(result.winner))
+    == result.price - (old self).next_quote(result.winner, rates.of(result.winner)).cost()
+
+  // Nobody else gains or loses a dollar.
+  claim result.winner == :you or @profit(:you, rates.you) == (old self).profit(:you, rates.you)
+  claim result.winner == :ox or @profit(:ox, rates.ox) == (old self).profit(:ox, rates.ox)
+  claim result.winner == :swift
+    or @profit(:swift, rates.swift) == (old self).profit(:swift, rates.swift)
+
+  (winner, price) = lowest_bid(bids, @jobs_won())
+  sale = Sale { job: @unsold()[0], bids, winner, price }
+  planned = @next_quote(winner, rates.of(winner)).day
+  holdups = settle_holdups(@holdups, @day, planned, winner)
+  prove every other: Firm {
+    if other != winner { miles(planned, other) == miles(@day, other) }
+  } by {
+    if other != winner { same_route_same_miles(planned, @day, other) }
+  }
+
+  self = Market { day: planned, sales: @sales + [sale], holdups }
+  prove every firm: Firm {
+    @fees(firm) == (old self).fees(firm) + if firm == winner { price } else { 0 }
+  }
+
+  sale
+}
+
+// The winner pays each rival the fines that its new route adds to that rival's.
+fn settle_holdups(take holdups: ByFirm<Int>, before: Day, after: Day, winner: Firm) -> ByFirm<Int> {
+  claim result.you + result.ox + result.swift
+    == (old holdups).you + (old holdups).ox + (old holdups).swift
+  claim every firm: Firm {
+    borne = if firm == winner { all_fines(after) - all_fines(before) } else { 0 }
+    result.of(firm) - fines(after, firm) == (old holdups).of(firm) - fines(before, firm) - borne
+  }
+
+  for rival in winner.rivals() {
+    owed = fines(after, rival) - fines(before, rival)
+    holdups.of(rival) += owed
+    holdups.of(winner) -= owed
+  }
+
+  holdups
+}
