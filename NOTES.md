@@ -10,7 +10,7 @@
 
 ## Rules that must always hold
 1. The lowest bid wins. A tie goes to the firm with the fewest jobs, and then to the one listed first.
-2. Bids are sealed: no rival sees my bid before it makes its own, or ever learns my true costs.
+2. Bids are sealed: no rival sees my bid before it makes its own, and none is told my rate per mile.
 3. No wagon carries more than it holds.
 4. No wagon unloads into a home until the household that lived there has been loaded.
 5. A quoted extra cost comes with a route that achieves it. If I win, my profit changes by my bid

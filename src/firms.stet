@@ -5,7 +5,7 @@ import ./town { Place }
 pub table Firm | title: Str | yard: Place {
   you          | "You"      | Place { column: 4, row: 4 }
   ox           | "Ox"       | Place { column: 2, row: 1 }
-  swift        | "Swift"    | Place { column: 7, row: 2 }
+  swift        | "Swift"    | Place { column: 7, row: 1 }
 }
 
 pub table Firm.rivals(self) -> [Firm; 2] {

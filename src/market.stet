@@ -55,7 +55,8 @@ pub fn Market.next_quote(self, firm: Firm, rate: Rate) -> Quote {
 pub fn Market.sell(edit self, bids: Bids, rates: ByFirm<Rate>) -> Sale {
   require not @unsold().is_empty()
   claim (result.winner, result.price) == lowest_bid(bids, (old self).jobs_won())
-  claim result.job == (old self).unsold()[0] and @sales == old @sales + [result]
+  claim result.bids == bids and result.job == (old self).unsold()[0]
+  claim @sales == old @sales + [result]
   claim @day == (old self).next_quote(result.winner, rates.of(result.winner)).day
   claim takes_on(old @day, @day, result.winner, result.job)
 

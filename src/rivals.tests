@@ -6,9 +6,9 @@ import ./town { Town }
 fn bid_in(market: Market, rival: Rival) -> Bid { rival.bid(market, Gossip.new(), 10, 5) }
 
 test "a rival that's badly placed asks for its cost, and one that's well placed asks for more" {
-  // This is 4 miles for Ox, 14 for you and 16 for Swift.
+  // This is 4 miles for Ox, and 14 for you or Swift.
   market = Market.new(Town { jobs: [move(1, "C1", "B2")] })
-  expect bid_in(market, :swift) == 160 + 5
+  expect bid_in(market, :swift) == 140 + 5
   expect bid_in(market, :ox) == 40 + 5 + (140 - 40) * 3 / 4
 }
 
@@ -22,6 +22,6 @@ test "Swift bids below its cost for a job that makes a later one cheap" {
   market =
     Market.new(Town { jobs: [move(1, "C1", "B2"), move(2, "D1", "B3"), move(3, "H4", "H5")] })
   expect savings(market, :swift, 10).map(saving => (saving.job.number, saving.dollars()))
-    == [(2, 160)]
-  expect bid_in(market, :swift) == 160 - 48 + 5
+    == [(2, 140)]
+  expect bid_in(market, :swift) == 140 - 42 + 5
 }
