@@ -1,7 +1,9 @@
 // Bids for Moving Day: a lowest-bid contest among three moving firms.
 import cli
-import random
-import ./leases
+import io
+import ./auction { Bid }
+import ./commands
+import ./game { Game }
 import ./screens
 
 // Bid against two rival movers for the jobs of Moving Day.
@@ -11,9 +13,42 @@ data Options {
 
 Options is cli.Cli { seed as "--seed N" }
 
+// Returns what to print.
+fn place_bid(edit game: Game, bid: Bid?) -> Text {
+  before = game
+  sale = game.bid(bid)
+  opening = screens.opening(before, game, sale)
+  if game.is_over() { opening } else { opening + "\n" + screens.next_job(game) }
+}
+
+fn play(seed: u32) {
+  var game = Game.new(seed), input = io.stdin()
+  io.write_stdout(screens.welcome(game, seed) + "\n" + screens.next_job(game))
+  while not game.is_over() {
+    io.write_stdout(screens.prompt(game))
+    line = input.read_line() else break
+    command = commands.parse(line) catch mistake {
+      io.write_stdout("{mistake.message}\n")
+      continue
+    }
+
+    io.write_stdout(match command {
+      :bid(amount) => place_bid(edit game, amount)
+      :pass => place_bid(edit game, none)
+      :jobs => screens.job_list(game)
+      :help => screens.help()
+      :quit => break
+    })
+  }
+
+  if not game.is_over() { io.write_stdout("You leave before the bidding is over.\n") }
+}
+
 fn main() -> u8 {
   options = cli.read<Options>("moving-day") catch e { return cli.report(e) }
-  var rng = random.new(options.seed else u32(Random.below(1_000_000)))
-  Console.print(screens.job_list(leases.draw_town(edit rng)))
+  play(options.seed else u32(Random.below(1_000_000))) catch e {
+    return io.report(1, "moving-day: {e}")
+  }
+
   0
 }

@@ -1,5 +1,5 @@
 // These tests run the real main on a simulated machine.
-import server/scenarios { run_command }
+import server/scenarios { becomes_true, run_command, start_command }
 
 fn with_game(scene: fn()) { scenarios.run(main, autostart: false, scene) }
 
@@ -12,4 +12,46 @@ test "a seed always gives the same town" with scenarios {
 
 test "a seed that isn't a number is refused" with scenarios {
   with_game(() => { expect run_command("--seed soon").exit_code == 2 })
+}
+
+test "each line is answered before the next is read" with scenarios {
+  with_game(() => {
+    process = start_command("--seed 1")
+    expect becomes_true(1s, () => process.stdout().contains("Your bid for job 1?"))
+    expect not process.stdout().contains("The bids")
+    process.type_text("0\n")
+    expect becomes_true(1s, () => process.stdout().contains("You win job 1.\n"))
+    process.type_text("quit\n")
+    expect process.wait_for_exit(1s) == 0
+  })
+}
+
+test "a mistake doesn't use up the bid, and the end of the input ends the game" with scenarios {
+  with_game(() => {
+    played = run_command("--seed 1", input: "-4\n\nhelp\njobs\npass")
+    expect played.exit_code == 0 and played.stdout.count("Your bid for job 1?") == 5
+    expect played.stdout.contains("A bid is a whole number of dollars")
+    expect played.stdout.count("The bids: You passed, ") == 1
+    expect played.stdout.ends_with("You leave before the bidding is over.\n")
+  })
+}
+
+test "the rivals' bids don't depend on yours, and matching the lower one is a tie" with scenarios {
+  with_game(() => {
+    opened = run_command("--seed 1", input: "pass").stdout.cut_text("You passed").1 else ""
+    rivals = opened.lines()[0]
+    lowest = rivals.split('$')
+        .filter_map(part => part.split_in(ascii_set(",.")).first()?.to_int())
+        .min()
+      else panic("both rivals bid")
+    for (bid, outcome) in [
+      (lowest - 1, "You win job 1."),
+      (lowest, "You win job 1 by the tie order."),
+    ] {
+      expect run_command("--seed 1", input: "{bid}").stdout
+        .contains("You ${bid}{rivals}\n{outcome}\n")
+    }
+
+    expect not run_command("--seed 1", input: "{lowest + 1}").stdout.contains("You win")
+  })
 }

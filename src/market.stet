@@ -24,6 +24,8 @@ pub fn Market.new(town: Town) -> Market {
 // Returns the jobs that are still to be sold, beginning with the one that's up for bids.
 pub fn Market.unsold(self) -> [Job] { @day.town.jobs[@sales.size..] }
 
+pub fn Market.sale_of(self, job: Job) -> Sale? { @sales.first_where(sale => sale.job == job) }
+
 pub fn Market.jobs_won(self) -> ByFirm<Int> {
   ByFirm {
     you: @sales.count(sale => sale.winner == :you),

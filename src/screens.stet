@@ -1,10 +1,50 @@
-// What the player reads.
+// What the player reads while the bidding goes on.
 import unicode
-import ./town { Town }
-import ./words { address, clock, household }
+import ./auction { tie_order }
+import ./costs { fine_per_minute, highest_rate, lowest_rate }
+import ./firms { Firm }
+import ./game { Game }
+import ./market { Market, Sale }
+import ./quotes { Quote, quote }
+import ./timetable { timetable }
+import ./town { Job, job_count, minutes_per_mile, minutes_per_room, wagon_capacity }
+import ./words { address, clock, does, dollars, household }
 
-pub fn job_list(town: Town) -> Text {
-  var lines: List<List<Text>> = [["Job", "Family", "Move", "Rooms", "Window", "After"]]
+pub fn welcome(game: Game, seed: u32) -> Text {
+  """
+    BIDS FOR MOVING DAY (town {seed})
+
+    Every lease in town ends tomorrow. You bid against Ox and Swift for {job_count} moves,
+    one at a time. The lowest sealed bid wins, and the best profit takes the day.
+    Your wagon starts at {address(Firm.you.yard)}, holds {wagon_capacity} rooms and costs you ${game.rates.you} a mile.
+    Type help for the rules.
+
+    {job_list(game)}
+    """
+}
+
+pub fn help() -> Text {
+  """
+    The lowest bid wins the job, and is paid what it bid. A tie goes to the firm
+    with the fewest jobs, and then to the first of you, Ox and Swift.
+    Each firm has one wagon, which holds {wagon_capacity} rooms and takes {minutes_per_mile} minutes a mile.
+    A mile costs a firm from ${lowest_rate} to ${highest_rate}, and each knows only its own rate.
+    Loading or unloading takes {minutes_per_room} minutes a room. Loading waits for the window to
+    open, and unloading waits for the home to be emptied. The fine for finishing
+    after the window is ${fine_per_minute} a minute, and a firm that makes another late pays it.
+    Your extra cost covers all of that, so you keep whatever you bid above it.
+
+      120      bid $120
+      pass     don't bid on this job
+      jobs     list the jobs, with who won them or what they'd cost you now
+      quit     leave the game
+
+    """
+}
+
+pub fn job_list(game: Game) -> Text {
+  town = game.market.day.town
+  var lines: List<List<Text>> = [["Job", "Family", "Move", "Rooms", "Window", "After", "Standing"]]
   for job in town.jobs {
     lines.push([
       "{job.number}",
@@ -13,8 +53,76 @@ pub fn job_list(town: Town) -> Text {
       "{job.rooms}",
       "{clock(job.ready)}-{clock(job.due)}",
       town.tenant(job.to).map(tenant => "job {tenant.number}") else "",
+      standing(game, job),
     ])
   }
 
   unicode.format_table(lines, [:right, :left, :left, :right])
+}
+
+fn standing(game: Game, job: Job) -> Text {
+  if game.market.sale_of(job) is some(sale) {
+    return "{sale.winner.title} won at {dollars(sale.price)}"
+  }
+
+  found = quote(game.market.day, :you, game.rates.you, job) else return "no quote yet"
+  "would cost you {dollars(found.cost())}"
+}
+
+// Presents the job that's up for bids.
+pub fn next_job(game: Game) -> Text {
+  job = game.market.unsold()[0]
+  var text = "--- Job {job.number} of {job_count} ---\n"
+  text += describe(game.market, job) + priced_route(game.next_quote(:you), job)
+  guesses = Firm.you.rivals().map(firm => {
+    "{firm.title} about {dollars(game.gossip.cost(game.market, firm))}"
+  })
+
+  ties = tie_order(game.market.jobs_won()).map(firm => firm.title)
+  text + "Gossip says it would cost {guesses.join(" and ")}. Tie order: {ties.join(", ")}.\n"
+}
+
+pub fn prompt(game: Game) -> Text {
+  "Your bid for job {game.market.unsold()[0].number}? (dollars, pass, jobs, help)\n"
+}
+
+fn describe(market: Market, job: Job) -> Text {
+  var text = "{household(job)}: {job.rooms.with_noun("room", "rooms")}"
+  text += " from {address(job.from)} to {address(job.to)},"
+  text += " between {clock(job.ready)} and {clock(job.due)}.\n"
+  if market.day.town.tenant(job.to) is some(tenant) {
+    mover = market.sale_of(tenant).map(sale => "{sale.winner.title} won it") else "not sold yet"
+    text += "{household(tenant)} must leave {address(job.to)} first (job {tenant.number}, {mover}).\n"
+  }
+
+  text
+}
+
+fn priced_route(found: Quote, job: Job) -> Text {
+  var parts: List<Text> = ["{found.extra_miles} more miles at {dollars(found.rate)}"]
+  if found.own_fines != 0 { parts.push("{dollars(found.own_fines)} in fines") }
+  if found.rivals_fines != 0 {
+    parts.push("{dollars(found.rivals_fines)} for holding up rivals")
+  }
+
+  "Your extra cost is {dollars(found.cost())} ({parts.join(", ")}), by this route:\n"
+    + timetable(found.day, :you, job)
+}
+
+// Opens the bids. `before` is the game as it was when they were made.
+pub fn opening(before: Game, after: Game, sale: Sale) -> Text {
+  bids = Firm.all.map(firm => "{firm.title} {sale.bids.of(firm).map(dollars) else "passed"}")
+  var text = "The bids: {bids.join(", ")}.\n{does(sale.winner, "win")} job {sale.job.number}"
+  is_tied = sale.winner.rivals().any(firm => sale.bids.of(firm) == sale.price)
+  text += if is_tied { " by the tie order.\n" } else { ".\n" }
+  owed = after.market.holdups.you - before.market.holdups.you
+  if sale.winner == :you {
+    change = after.profit(:you) - before.profit(:you)
+    text += "You {if change < 0 { "lose" } else { "make" }} {dollars(change.abs())} on it,"
+    text += " so your profit stands at {dollars(after.profit(:you))}.\n"
+  } else if owed > 0 {
+    text += "Its new route holds you up, so it pays {dollars(owed)} of your fines.\n"
+  }
+
+  text
 }

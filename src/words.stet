@@ -1,4 +1,5 @@
-// How places, times and households are written.
+// How places, times, money and households are written.
+import ./firms { Firm }
 import ./town { Job, Place, job_count }
 
 const surnames: [Str; job_count] = [
@@ -12,5 +13,15 @@ pub fn address(place: Place) -> Text { "{Char('A' + u8(place.column))}{place.row
 
 pub fn clock(minutes: Int) -> Text { "{(minutes / 60).zero_pad(2)}:{(minutes % 60).zero_pad(2)}" }
 
+pub fn dollars(amount: Int) -> Text {
+  if amount < 0 { "-${(-amount).with_commas()}" } else { "${amount.with_commas()}" }
+}
+
+// Chooses the form of a verb that goes with the firm, as in "You win" and "Ox wins".
+pub fn does(firm: Firm, verb: Str) -> Text {
+  if firm == :you { "{firm.title} {verb}" } else { "{firm.title} {verb}s" }
+}
+
 expect address(Place { column: 9, row: 0 }) == "J1"
 expect clock(8 * 60 + 5) == "08:05"
+expect dollars(-1234) == "-$1,234"

@@ -2,6 +2,6 @@
 # Runs the built program, $PROGRAM.
 set -e
 
-"$PROGRAM" --seed 1 > out
-grep -q 'Levy' out
+yes pass | head -12 | "$PROGRAM" --seed 1 > out
+grep -q "wins job 12" out
 "$PROGRAM" --help | grep -q -- --seed

@@ -1,0 +1,11 @@
+test "a bid is a number, with or without a dollar sign or the word" {
+  expect parse(each("120", "$120", "  bid 120 ", "BID\t$0120")) == :bid(120)
+  expect parse("0") == :bid(0)
+}
+
+test "anything else is never taken for a bid" {
+  expect parse(each("-5", "1.50", "12O", "1,000", "bid $", "bid less")) fails Mistake.bad_bid
+  expect parse(each("", "bid", "10 20", "pass 3", "q")) fails Mistake.unknown
+  expect parse([0xff, 0]) fails Mistake.unknown
+  expect parse("9223372036854775808") fails Mistake.huge_bid
+}
