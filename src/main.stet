@@ -4,6 +4,7 @@ import io
 import ./auction { Bid }
 import ./commands
 import ./game { Game }
+import ./report
 import ./screens
 
 // Bid against two rival movers for the jobs of Moving Day.
@@ -17,8 +18,8 @@ Options is cli.Cli { seed as "--seed N" }
 fn place_bid(edit game: Game, bid: Bid?) -> Text {
   before = game
   sale = game.bid(bid)
-  opening = screens.opening(before, game, sale)
-  if game.is_over() { opening } else { opening + "\n" + screens.next_job(game) }
+  next = if game.is_over() { report.moving_day(game) } else { screens.next_job(game) }
+  screens.opening(before, game, sale) + "\n" + next
 }
 
 fn play(seed: u32) {

@@ -1,7 +1,16 @@
 #!/bin/sh
-# Runs the built program, $PROGRAM.
+# Plays whole games through the built program, $PROGRAM.
 set -e
 
-yes pass | head -12 | "$PROGRAM" --seed 1 > out
-grep -q "wins job 12" out
+# Passing leaves all the work to the rivals, and bidding nothing makes the longest route there is.
+for answer in pass 0 100 9223372036854775807; do
+  for seed in 0 1 2 3 4294967295; do
+    for job in 1 2 3 4 5 6 7 8 9 10 11 12; do printf 'jobs\n%s\n' "$answer"; done > in
+    "$PROGRAM" --seed "$seed" < in > out
+    [ "$(grep -c ' moves* [A-Za-z]* into ' out)" = 12 ]
+    tail -1 out | grep -q ' the day, with '
+  done
+done
+
+"$PROGRAM" < /dev/null | grep -q 'You leave before'
 "$PROGRAM" --help | grep -q -- --seed

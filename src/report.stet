@@ -1,0 +1,113 @@
+// Runs the day for the player, and opens the books.
+import unicode
+import ./costs { empty_miles, fine_per_minute, fines, miles, miles_home, minutes_late }
+import ./day { Day, Visit, rooms_aboard }
+import ./firms { Firm }
+import ./game { Game }
+import ./town { minutes_per_mile }
+import ./words { address, clock, does, dollars, household }
+
+data Event { time: Int, until: Int?, text: Text }
+
+pub fn moving_day(game: Game) -> Text {
+  """
+    === MOVING DAY ===
+    {diary(game.market.day)}
+    What each job would really have cost each firm (* won it):
+    {hindsight(game)}
+    {books(game)}
+    {verdict(game)}
+
+    """
+}
+
+fn diary(day: Day) -> Text {
+  events = Firm.all.flat_map(firm => events_of(day, firm)).sorted_by(event => event.time)
+  lines: List<List<Text>> = events.map(event => {
+    [clock(event.time) + (event.until.map(end => "-{clock(end)}") else ""), event.text]
+  })
+
+  unicode.format_table(lines, [])
+}
+
+fn events_of(day: Day, firm: Firm) -> List<Event> {
+  trip = day.trips.of(firm)
+  last = trip.last() else return []
+  var events = List<Event>()
+  for at, visit in trip {
+    job = visit.stop.job
+    if visit.stop.work == :unload and visit.starts > visit.arrives {
+      text = "{does(firm, "wait")} outside {address(job.to)} until it's emptied."
+      events.push(Event { time: visit.arrives, until: visit.starts, text })
+    }
+
+    text = "{work_done(firm, visit, rooms_aboard(trip[..at]))}."
+    events.push(Event { time: visit.starts, until: visit.ends, text })
+  }
+
+  home = miles_home(day, firm)
+  text = "{does(firm, "get")} back to the yard{after_empty(home)}."
+  events.push(Event { time: last.ends + home * minutes_per_mile, until: none, text })
+  events
+}
+
+fn work_done(firm: Firm, visit: Visit, rooms_before: Int) -> Text {
+  job = visit.stop.job
+  place = address(visit.stop.place())
+  late = minutes_late(visit)
+  match visit.stop.work {
+    :load if rooms_before == 0 =>
+      "{does(firm, "load")} {household(job)} at {place}{after_empty(visit.miles)}"
+    :load => "{does(firm, "load")} {household(job)} at {place}, making {rooms_before + job.rooms} rooms aboard"
+    :unload if late == 0 => "{does(firm, "move")} {household(job)} into {place}"
+    :unload => "{does(firm, "move")} {household(job)} into {place}, {late} min LATE: a {dollars(late * fine_per_minute)} fine"
+  }
+}
+
+fn after_empty(miles: Int) -> Text {
+  if miles == 0 { "" } else { " after {miles.with_noun("empty mile", "empty miles")}" }
+}
+
+fn hindsight(game: Game) -> Text {
+  var lines: List<List<Text>> = [["Job", "Family", "Price"] + Firm.all.map(firm => "{firm.title}")]
+  for at, sale in game.market.sales {
+    true_costs = Firm.all.map(firm => {
+      "{if firm == sale.winner { "*" } else { "" }}{dollars(game.true_costs[at].of(firm))}"
+    })
+
+    lines.push(["{sale.job.number}", household(sale.job), dollars(sale.price)] + true_costs)
+  }
+
+  unicode.format_table(lines, [:right, :left, :right, :right, :right, :right])
+}
+
+fn books(game: Game) -> Text {
+  market = game.market
+  day = market.day
+  lines = [
+    row("The books", firm => firm.title),
+    row("Jobs", firm => "{market.jobs_won().of(firm)}"),
+    row("Miles", firm => "{miles(day, firm)}"),
+    row("Empty miles", firm => "{empty_miles(day, firm)}"),
+    row("Rate per mile", firm => dollars(game.rates.of(firm))),
+    row("Fees", firm => dollars(market.fees(firm))),
+    row("Driving", firm => dollars(-miles(day, firm) * game.rates.of(firm))),
+    row("Late fines", firm => dollars(-fines(day, firm))),
+    row("Holdups", firm => dollars(market.holdups.of(firm))),
+    row("Profit", firm => dollars(game.profit(firm))),
+  ]
+
+  unicode.format_table(lines, [:left, :right, :right, :right])
+}
+
+fn row(title: Str, cell: fn(Firm) -> Text) -> List<Text> { [title] + Firm.all.map(cell) }
+
+fn verdict(game: Game) -> Text {
+  leaders = game.leaders()
+  profit = dollars(game.profit(leaders[0]))
+  if leaders.size == 1 {
+    return "{does(leaders[0], "take")} the day, with a profit of {profit}."
+  }
+
+  "{leaders.map(firm => firm.title).join(" and ")} share the day, with {profit} each."
+}
