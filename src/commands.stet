@@ -1,12 +1,14 @@
 // What the player can type.
 import ./auction { Bid }
+import ./town { JobNumber }
 
-pub type Command = bid(Bid) | pass | jobs | help | quit
+pub type Command = bid(Bid) | pass | jobs | quote(JobNumber) | route | help | quit
 
 pub table Mistake | message: Str {
   unknown         | "Type a bid in dollars, or pass. For the other commands, type help."
   bad_bid         | "A bid is a whole number of dollars, 0 or more."
   huge_bid        | "That's more money than there is. To stay out of this one, type pass."
+  bad_job         | "Give the number of a job on the list, as in: quote 7"
 }
 
 pub fn parse(line: [u8]) -> Command {
@@ -14,6 +16,9 @@ pub fn parse(line: [u8]) -> Command {
   match text.words().list() {
     ["pass" | "p"] => :pass
     ["jobs" | "j"] => :jobs
+    ["quote", number] => :quote(parse_job(number) else fail Mistake.bad_job)
+    ["quote"] => fail Mistake.bad_job
+    ["route" | "r"] => :route
     ["help" | "h" | "?"] => :help
     ["quit"] => :quit
     ["bid", amount] => :bid(parse_bid(amount))
@@ -21,6 +26,8 @@ pub fn parse(line: [u8]) -> Command {
     else => fail Mistake.unknown
   }
 }
+
+fn parse_job(number: Str) -> JobNumber? { JobNumber.of(try number.to_int()) }
 
 fn parse_bid(amount: Str) -> Bid {
   digits = amount.trim_prefix("$")

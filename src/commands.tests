@@ -9,3 +9,8 @@ test "anything else is never taken for a bid" {
   expect parse([0xff, 0]) fails Mistake.unknown
   expect parse("9223372036854775808") fails Mistake.huge_bid
 }
+
+test "a quote needs the number of a job" {
+  expect parse("quote 1") == :quote(1) and parse("Quote 12") == :quote(12)
+  expect parse(each("quote", "quote 0", "quote 13", "quote Chen")) fails Mistake.bad_job
+}

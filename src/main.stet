@@ -37,6 +37,8 @@ fn play(seed: u32) {
       :bid(amount) => place_bid(edit game, amount)
       :pass => place_bid(edit game, none)
       :jobs => screens.job_list(game)
+      :quote(number) => screens.job_quote(game, number)
+      :route => screens.your_route(game)
       :help => screens.help()
       :quit => break
     })

@@ -6,9 +6,10 @@ import ./firms { Firm }
 import ./game { Game }
 import ./market { Market, Sale }
 import ./quotes { Quote, quote }
+import ./rivals { savings }
 import ./timetable { timetable }
-import ./town { Job, job_count, minutes_per_mile, minutes_per_room, wagon_capacity }
-import ./words { address, clock, does, dollars, household }
+import ./town { Job, JobNumber, job_count, minutes_per_mile, minutes_per_room, wagon_capacity }
+import ./words { address, clock, does, dollars, household, mention }
 
 pub fn welcome(game: Game, seed: u32) -> Text {
   """
@@ -37,6 +38,8 @@ pub fn help() -> Text {
       120      bid $120
       pass     don't bid on this job
       jobs     list the jobs, with who won them or what they'd cost you now
+      quote 7  show the route behind job 7's cost
+      route    show the route that you have so far
       quit     leave the game
 
     """
@@ -58,6 +61,7 @@ pub fn job_list(game: Game) -> Text {
   }
 
   unicode.format_table(lines, [:right, :left, :left, :right])
+    + "Those costs change as jobs are won. Type quote and a number to see a route.\n"
 }
 
 fn standing(game: Game, job: Job) -> Text {
@@ -73,17 +77,49 @@ fn standing(game: Game, job: Job) -> Text {
 pub fn next_job(game: Game) -> Text {
   job = game.market.unsold()[0]
   var text = "--- Job {job.number} of {job_count} ---\n"
-  text += describe(game.market, job) + priced_route(game.next_quote(:you), job)
+  text += describe(game.market, job) + priced_route(game.next_quote(:you), job) + best_savings(game)
   guesses = Firm.you.rivals().map(firm => {
     "{firm.title} about {dollars(game.gossip.cost(game.market, firm))}"
   })
 
   ties = tie_order(game.market.jobs_won()).map(firm => firm.title)
-  text + "Gossip says it would cost {guesses.join(" and ")}. Tie order: {ties.join(", ")}.\n"
+  text + "Gossip says it would cost {guesses.join(" and ")}.\nTie order: {ties.join(", ")}.\n"
+}
+
+fn best_savings(game: Game) -> Text {
+  best = savings(game.market, :you, game.rates.you)
+    .first_items(3)
+    .map(saving => { "job {saving.job.number} by {dollars(saving.dollars())}" })
+
+  if best.is_empty() { "" } else { "Winning it would cheapen {best.join(", ")}.\n" }
+}
+
+// Shows the route behind a job's cost, and the one behind any saving that the next job brings it.
+pub fn job_quote(game: Game, number: JobNumber) -> Text {
+  market = game.market
+  job = market.day.town.jobs[number - 1]
+  if market.sale_of(job) is some(sale) {
+    return "Job {number} went to {mention(sale.winner)} for {dollars(sale.price)}.\n"
+  }
+
+  var text = describe(market, job)
+  found = quote(market.day, :you, game.rates.you, job)
+    else return text + "There's no quote until someone is hired to empty that home.\n"
+  text += priced_route(found, job)
+  if savings(market, :you, game.rates.you).first_where(each => each.job == job) is some(saving) {
+    text += "Suppose that you win job {market.unsold()[0].number} first.\n"
+    text += priced_route(saving.with_next, job)
+  }
+
+  text
+}
+
+pub fn your_route(game: Game) -> Text {
+  timetable(game.market.day, :you) + "Your profit stands at {dollars(game.profit(:you))}.\n"
 }
 
 pub fn prompt(game: Game) -> Text {
-  "Your bid for job {game.market.unsold()[0].number}? (dollars, pass, jobs, help)\n"
+  "Your bid for job {game.market.unsold()[0].number}? (dollars, pass, jobs, quote N, route, help)\n"
 }
 
 fn describe(market: Market, job: Job) -> Text {
@@ -91,7 +127,7 @@ fn describe(market: Market, job: Job) -> Text {
   text += " from {address(job.from)} to {address(job.to)},"
   text += " between {clock(job.ready)} and {clock(job.due)}.\n"
   if market.day.town.tenant(job.to) is some(tenant) {
-    mover = market.sale_of(tenant).map(sale => "{sale.winner.title} won it") else "not sold yet"
+    mover = market.sale_of(tenant).map(sale => "won by {mention(sale.winner)}") else "not sold yet"
     text += "{household(tenant)} must leave {address(job.to)} first (job {tenant.number}, {mover}).\n"
   }
 

@@ -17,6 +17,11 @@ pub fn dollars(amount: Int) -> Text {
   if amount < 0 { "-${(-amount).with_commas()}" } else { "${amount.with_commas()}" }
 }
 
+// Names the firm in the middle of a sentence.
+pub fn mention(firm: Firm) -> Str {
+  if firm == :you { "you" } else { firm.title }
+}
+
 // Chooses the form of a verb that goes with the firm, as in "You win" and "Ox wins".
 pub fn does(firm: Firm, verb: Str) -> Text {
   if firm == :you { "{firm.title} {verb}" } else { "{firm.title} {verb}s" }

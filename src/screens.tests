@@ -1,0 +1,61 @@
+// Adds up the miles in the first column of a printed route.
+fn printed_miles(text: Str) -> Int {
+  text.lines().filter_map(line => line.trim_prefix("*").words().first()?.to_int()).sum()
+}
+
+test "the route that's shown with a quote is the one that you get by winning" (
+  seed: u32,
+  wins: [Bool; job_count],
+) {
+  var game = Game.new(seed)
+  for should_win in wins {
+    before = game
+    shown = next_job(game)
+    sale = game.bid(if should_win { 0 } else { none })
+    if sale.winner != :you { continue }
+    cost = before.profit(:you) - game.profit(:you)
+    added = printed_miles(your_route(game)) - printed_miles(your_route(before))
+    expect shown.contains("Your extra cost is {dollars(cost)} ({added} more miles at ")
+    expect shown.contains(timetable(game.market.day, :you, sale.job))
+  }
+}
+
+test "a saving comes with its route, and is what you're quoted after winning" {
+  var game = Game.new(1)
+  best = savings(game.market, :you, game.rates.you)[0]
+  expect next_job(game).contains("cheapen job {best.job.number} by {dollars(best.dollars())}")
+  supposed = job_quote(game, best.job.number).cut_text("Suppose that you win job 1 first.\n").1
+    else panic("the saving is shown")
+  _ = game.bid(0)
+  expect job_quote(game, best.job.number).contains(supposed)
+}
+
+test "a job that's sold, or waits for an unsold one, has no quote" {
+  var game = Game.new(1)
+  expect job_quote(game, 12).ends_with("""
+    Abbott must leave H6 first (job 1, not sold yet).
+    There's no quote until someone is hired to empty that home.
+
+    """)
+  _ = game.bid(5)
+  expect job_quote(game, 1) == "Job 1 went to you for $5.\n"
+  expect job_quote(game, 12).contains("(job 1, won by you).\nYour extra cost is ")
+}
+
+test "you're told when a rival pays for holding you up" {
+  var told = 0
+  for seed in 0..20 {
+    var game = Game.new(u32(seed))
+    while not game.is_over() {
+      before = game
+      sale = game.bid(if game.market.sales.size % 2 == 1 { 0 } else { none })
+      if sale.winner == :you { continue }
+      added = costs.fines(game.market.day, :you) - costs.fines(before.market.day, :you)
+      expect opening(before, game, sale).contains("pays {dollars(added)} of your fines")
+        == (added > 0)
+      if added > 0 { told += 1 }
+    }
+  }
+
+  expect told > 0
+}
