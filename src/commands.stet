@@ -2,7 +2,7 @@
 import ./auction { Bid }
 import ./town { JobNumber }
 
-pub type Command = bid(Bid) | pass | jobs | quote(JobNumber) | route | help | quit
+pub type Command = bid(Bid) | pass | jobs | quote(JobNumber) | route | map | help | quit
 
 pub table Mistake | message: Str {
   unknown         | "Type a bid in dollars, or pass. For the other commands, type help."
@@ -19,6 +19,7 @@ pub fn parse(line: [u8]) -> Command {
     ["quote", number] => :quote(parse_job(number) else fail Mistake.bad_job)
     ["quote"] => fail Mistake.bad_job
     ["route" | "r"] => :route
+    ["map" | "m"] => :map
     ["help" | "h" | "?"] => :help
     ["quit"] => :quit
     ["bid", amount] => :bid(parse_bid(amount))

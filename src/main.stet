@@ -39,6 +39,7 @@ fn play(seed: u32) {
       :jobs => screens.job_list(game)
       :quote(number) => screens.job_quote(game, number)
       :route => screens.your_route(game)
+      :map => screens.map(game)
       :help => screens.help()
       :quit => break
     })

@@ -7,6 +7,7 @@ import ./game { Game }
 import ./market { Market, Sale }
 import ./quotes { Quote, quote }
 import ./rivals { savings }
+import ./street_map { street_map }
 import ./timetable { timetable }
 import ./town { Job, JobNumber, job_count, minutes_per_mile, minutes_per_room, wagon_capacity }
 import ./words { address, clock, does, dollars, household, mention }
@@ -40,6 +41,7 @@ pub fn help() -> Text {
       jobs     list the jobs, with who won them or what they'd cost you now
       quote 7  show the route behind job 7's cost
       route    show the route that you have so far
+      map      draw your route with this job, and the jobs to come
       quit     leave the game
 
     """
@@ -118,8 +120,15 @@ pub fn your_route(game: Game) -> Text {
   timetable(game.market.day, :you) + "Your profit stands at {dollars(game.profit(:you))}.\n"
 }
 
+pub fn map(game: Game) -> Text {
+  yours = game.market.sales.filter(sale => sale.winner == :you).map(sale => sale.job)
+  unsold = game.market.unsold()
+  street_map(game.next_quote(:you).day, :you, yours + unsold)
+    + "This is your route if you win job {unsold[0].number}. + loads a job, and - unloads it.\n"
+}
+
 pub fn prompt(game: Game) -> Text {
-  "Your bid for job {game.market.unsold()[0].number}? (dollars, pass, jobs, quote N, route, help)\n"
+  "Your bid for job {game.market.unsold()[0].number}? (dollars, pass, jobs, quote N, route, map, help)\n"
 }
 
 fn describe(market: Market, job: Job) -> Text {
