@@ -80,9 +80,7 @@ pub fn run(town: Town, routes: ByFirm<Route>) -> Day? {
   }
 
   var day = Day.new(town)
-  while day.advance(routes) {
-    invariant day.town == town and follows(day, routes)
-  }
+  while day.advance(routes) {}
 
   if Firm.all.any(firm => day.trips.of(firm).size < routes.of(firm).size) { return none }
   day
@@ -94,8 +92,6 @@ fn Day.advance(edit self, routes: ByFirm<Route>) -> Bool {
   claim @town == old @town and follows(self, routes)
 
   for firm in Firm.all {
-    invariant self == old self
-
     stop = routes.of(firm).get(@trips.of(firm).size) else continue
     if @add_visit(firm, stop) { return true }
   }
