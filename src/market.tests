@@ -80,3 +80,12 @@ test "a chain of full wagonloads with impossible windows can still be moved" (
 
   sell_all(Town { jobs }, winners)
 }
+
+test "tied bids go round the firms, as each wins a job" {
+  var rng = random.new(1)
+  var market = Market.new(leases.draw_town(edit rng))
+  _ = market.sell(won_by(:ox, 50), rates)
+  for expected in [Firm.you, :swift, :you, :ox, :swift] {
+    expect market.sell(Bids { you: 50, ox: 50, swift: 50 }, rates).winner == expected
+  }
+}
