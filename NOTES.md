@@ -17,3 +17,19 @@
    less that quote, and nothing that a rival does later changes it.
 6. Every household gets moved, once, by the firm that won its job. Wagons never wait for each other
    forever.
+
+## Other rules
+- The town is a grid of 10 by 6 corners, a mile apart. Wagons leave their yards at 08:00 at the
+  earliest, work until they're done, and pay for the drive home. Waiting is free unless it causes a fine.
+- A job is 1 to 6 rooms, and is never split. It's late if its unloading ends after its window.
+- A home is empty once its household's loading has ended.
+- Routes are public, and all three bids are opened after each job. Rates are shown only at the end.
+- A bid is a whole number of dollars from 0 up, and may be below cost. The rivals never pass.
+- A job has no quote until the job that vacates its destination has been sold.
+- Of equally cheap routes, a quote takes the one that loads earliest in the route, and then the one
+  that unloads earliest.
+- The gossip that you're shown is the same that the rivals use. A pass or a win doesn't change the
+  rate that it guesses.
+- Firms with the same best profit share the day.
+- A line that isn't understood costs nothing. `quit` or the end of the input ends the game with exit
+  code 0, without running the day. Nothing is saved.
