@@ -2,6 +2,8 @@
 import ./firms { ByFirm, Firm }
 import ./town { Job, Place, Town, day_starts, miles_between, minutes_per_mile, wagon_capacity }
 
+part proofs/day
+
 pub type Work = load | unload
 pub data Stop { work: Work, job: Job }
 pub type Route = List<Stop>
@@ -43,7 +45,7 @@ spec fn keeps_time(firm: Firm, trip: [Visit]) -> Bool {
     leaves = if i == 0 { day_starts } else { trip[i - 1].ends }
     visit.miles == miles_between(origin, visit.stop.place())
       and visit.arrives == leaves + visit.miles * minutes_per_mile
-      and visit.arrives <= visit.starts < visit.ends
+      and day_starts <= visit.arrives <= visit.starts < visit.ends
   }
 }
 
@@ -79,8 +81,24 @@ pub fn run(town: Town, routes: ByFirm<Route>) -> Day? {
     day.town == town and every firm: Firm { day.route(firm) == routes.of(firm) }
   }
 
+  // Routes are refused only if no timetable at all could follow them.
+  claim every possible: Day {
+    if possible.town == town and possible.routes() == routes { result is not none }
+  }
+
+  // It never goes on waiting.
+  claim terminates
+
   var day = Day.new(town)
-  while day.advance(routes) {}
+  while day.advance(routes) {
+    decreases stops_left(day, routes)
+  }
+
+  prove every possible: Day {
+    if possible.town == town and follows(possible, routes) { is_as_far_along(day, possible) }
+  } by {
+    gets_as_far(day, possible, routes)
+  }
 
   if Firm.all.any(firm => day.trips.of(firm).size < routes.of(firm).size) { return none }
   day
@@ -90,6 +108,8 @@ pub fn run(town: Town, routes: ByFirm<Route>) -> Day? {
 fn Day.advance(edit self, routes: ByFirm<Route>) -> Bool {
   proved require follows(self, routes)
   claim @town == old @town and follows(self, routes)
+  claim if result { stops_left(self, routes) < stops_left(old self, routes) }
+  claim if not result { is_stuck(self, routes) }
 
   for firm in Firm.all {
     stop = routes.of(firm).get(@trips.of(firm).size) else continue
@@ -108,6 +128,7 @@ spec fn follows(day: Day, routes: ByFirm<Route>) -> Bool {
 
 // Sends the firm's wagon on to this stop. Returns false if it can't do the work there yet.
 fn Day.add_visit(edit self, firm: Firm, stop: Stop) -> Bool {
+  claim result == can_make(old self, firm, stop)
   claim if not result { self == old self }
   claim @town == old @town
   claim every other: Firm {

@@ -1,0 +1,89 @@
+// Why the wagons always get to the end of routes that can be driven.
+part of day
+
+spec fn stops_left(day: Day, routes: ByFirm<Route>) -> Int {
+  routes.you.size
+    + routes.ox.size
+    + routes.swift.size
+    - (day.trips.you.size + day.trips.ox.size + day.trips.swift.size)
+}
+
+// Whether the firm's wagon could make this stop next.
+spec fn can_make(day: Day, firm: Firm, stop: Stop) -> Bool {
+  rooms_after(day.trips.of(firm)) + stop.rooms_added() <= wagon_capacity
+    and (stop.work == :load or gets_emptied(day, stop.job.to))
+}
+
+pub spec fn rooms_after(trip: [Visit]) -> Int { trip.sum(visit => visit.stop.rooms_added()) }
+
+// Whether some wagon loads everyone who lives in this home.
+pub spec fn gets_emptied(day: Day, home: Place) -> Bool {
+  every tenant in day.town.jobs {
+    if tenant.from == home { gets_loaded(day, tenant) }
+  }
+}
+
+pub spec fn gets_loaded(day: Day, job: Job) -> Bool {
+  any firm: Firm {
+    any visit in day.trips.of(firm) { visit.stop == Stop { work: :load, job } }
+  }
+}
+
+// Whether every wagon has either finished its route, or can't make its next stop.
+spec fn is_stuck(day: Day, routes: ByFirm<Route>) -> Bool {
+  every firm: Firm {
+    if routes.of(firm).get(day.trips.of(firm).size) is some(stop) { not can_make(day, firm, stop) }
+  }
+}
+
+spec fn is_as_far_along(day: Day, other: Day) -> Bool {
+  every firm: Firm { day.trips.of(firm).size >= other.trips.of(firm).size }
+}
+
+// Wagons that can't go on have got at least as far as any timetable could take them.
+proof fn gets_as_far(stuck: Day, possible: Day, routes: ByFirm<Route>) {
+  require stuck.town == possible.town, follows(stuck, routes), follows(possible, routes)
+  require is_stuck(stuck, routes)
+  claim is_as_far_along(stuck, possible)
+
+  prove every firm: Firm { stuck.trips.of(firm).size >= possible.trips.of(firm).size } by {
+    if possible.trips.of(firm).size > 0 {
+      makes_visit(stuck, possible, routes, firm, possible.trips.of(firm).size - 1)
+    }
+  }
+}
+
+// All that a visit waits for starts earlier in the possible timetable, so by induction on the time
+// it has been done, and the wagon can't be stuck just before this visit.
+proof fn makes_visit(stuck: Day, possible: Day, routes: ByFirm<Route>, firm: Firm, at: Int) {
+  require stuck.town == possible.town, follows(stuck, routes), follows(possible, routes)
+  require is_stuck(stuck, routes), 0 <= at < possible.trips.of(firm).size
+  claim at < stuck.trips.of(firm).size
+  decreases possible.trips.of(firm)[at].starts
+
+  spec trip = possible.trips.of(firm)
+  spec visit = trip[at]
+  if at > 0 { makes_visit(stuck, possible, routes, firm, at - 1) }
+  if stuck.trips.of(firm).size == at {
+    prove every other: Firm {
+      every i, earlier in possible.trips.of(other) {
+        if earlier.ends <= visit.starts {
+          i < stuck.trips.of(other).size and stuck.trips.of(other)[i].stop == earlier.stop
+        }
+      }
+    } by {
+      makes_visit(stuck, possible, routes, other, i)
+    }
+
+    prove visit.stop.work == :load or gets_emptied(stuck, visit.stop.job.to)
+    same_stops_same_rooms(stuck.trips.of(firm), trip[..at])
+    prove rooms_after(trip[..at + 1]) <= wagon_capacity
+    prove rooms_after(trip[..at + 1]) == rooms_after(trip[..at]) + visit.stop.rooms_added()
+    prove can_make(stuck, firm, visit.stop)
+  }
+}
+
+proof fn same_stops_same_rooms(a: [Visit], b: [Visit]) {
+  require a.size == b.size, every i, visit in a { visit.stop == b[i].stop }
+  claim rooms_after(a) == rooms_after(b)
+}
