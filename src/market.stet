@@ -1,10 +1,12 @@
 // What every firm can see: the jobs sold so far, and the routes. No firm's rate is kept here.
 import ./auction { Bid, Bids, lowest_bid }
 import ./costs { Rate, fines, miles, same_route_same_miles }
-import ./day { Day }
+import ./day { Day, Stop, Work }
 import ./firms { ByFirm, Firm }
-import ./quotes { Quote, added_cost, all_fines, quote, takes_on }
+import ./quotes { Quote, added_cost, adds_job, all_fines, quote, takes_on }
 import ./town { Job, Town }
+
+part proofs/market
 
 pub data Sale { job: Job, bids: Bids, winner: Firm, price: Bid }
 
@@ -16,6 +18,22 @@ pub type Market {
 }
   // Whatever one firm is paid for a holdup, another pays.
   claim @holdups.you + @holdups.ox + @holdups.swift == 0
+  // The jobs are sold once each, in the order in which they're listed.
+  claim @sales.size <= @day.town.jobs.size
+    and every at, sale in @sales { sale.job == @day.town.jobs[at] }
+  // A household whose job is sold is loaded once and then unloaded once, by the firm that won it.
+  // No other wagon touches it, and no wagon has any other stop.
+  claim every firm: Firm, job: Job {
+    work_on(@day.route(firm), job) == if has_won(@sales, firm, job) { [:load, :unload] } else { [] }
+  }
+
+spec fn work_on(route: [Stop], job: Job) -> [Work] {
+  route.filter(stop => stop.job == job).map(stop => stop.work)
+}
+
+spec fn has_won(sales: [Sale], firm: Firm, job: Job) -> Bool {
+  any sale in sales { sale.job == job and sale.winner == firm }
+}
 
 pub fn Market.new(town: Town) -> Market {
   Market { day: Day.new(town), sales: [], holdups: ByFirm { you: 0, ox: 0, swift: 0 } }
@@ -83,6 +101,7 @@ pub fn Market.sell(edit self, bids: Bids, rates: ByFirm<Rate>) -> Sale {
     if other != winner { same_route_same_miles(planned, @day, other) }
   }
 
+  proof moves_one_more(self, planned, sale)
   self = Market { day: planned, sales: @sales + [sale], holdups }
   prove every firm: Firm {
     @fees(firm) == (old self).fees(firm) + if firm == winner { price } else { 0 }

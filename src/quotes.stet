@@ -100,7 +100,13 @@ pub spec fn takes_on(before: Day, after: Day, firm: Firm, job: Job) -> Bool {
     }
 }
 
-spec fn adds_job(before: [Stop], after: [Stop], job: Job, load_at: Int, unload_at: Int) -> Bool {
+pub spec fn adds_job(
+  before: [Stop],
+  after: [Stop],
+  job: Job,
+  load_at: Int,
+  unload_at: Int,
+) -> Bool {
   0 <= load_at <= unload_at <= before.size
     and after
       == before[..load_at]
