@@ -86,6 +86,15 @@ pub fn run(town: Town, routes: ByFirm<Route>) -> Day? {
     if possible.town == town and possible.routes() == routes { result is not none }
   }
 
+  // A wagon that ends its route empty can go on to any job whose new home gets emptied.
+  claim every earlier: Day, firm: Firm, job: Job {
+    if earlier.town == town
+        and is_free_for(earlier, firm, job)
+        and goes_on_to(earlier, routes, firm, job) {
+      result is not none
+    }
+  }
+
   // It never goes on waiting.
   claim terminates
 
@@ -100,8 +109,45 @@ pub fn run(town: Town, routes: ByFirm<Route>) -> Day? {
     gets_as_far(day, possible, routes)
   }
 
+  prove every earlier: Day, firm: Firm, job: Job {
+    if earlier.town == town
+        and is_free_for(earlier, firm, job)
+        and goes_on_to(earlier, routes, firm, job) {
+      stops_left(day, routes) == 0
+    }
+  } by {
+    finishes_last_job(day, earlier, routes, firm, job)
+  }
+
   if Firm.all.any(firm => day.trips.of(firm).size < routes.of(firm).size) { return none }
   day
+}
+
+pub spec fn is_free_for(day: Day, firm: Firm, job: Job) -> Bool {
+  rooms_after(day.trips.of(firm)) == 0 and gets_emptied(day, job.to)
+}
+
+pub spec fn rooms_after(trip: [Visit]) -> Int { trip.sum(visit => visit.stop.rooms_added()) }
+
+// Whether some wagon loads everyone who lives in this home.
+pub spec fn gets_emptied(day: Day, home: Place) -> Bool {
+  every tenant in day.town.jobs {
+    if tenant.from == home { gets_loaded(day, tenant) }
+  }
+}
+
+pub spec fn gets_loaded(day: Day, job: Job) -> Bool {
+  any firm: Firm {
+    any visit in day.trips.of(firm) { visit.stop == Stop { work: :load, job } }
+  }
+}
+
+// Whether the routes are those of the day, with the job at the end of the firm's.
+pub spec fn goes_on_to(day: Day, routes: ByFirm<Route>, firm: Firm, job: Job) -> Bool {
+  routes.of(firm) == day.route(firm) + [Stop { work: :load, job }, Stop { work: :unload, job }]
+    and every other: Firm {
+      if other != firm { routes.of(other) == day.route(other) }
+    }
 }
 
 // Takes one wagon to the next stop on its route. Returns false if none of them can go on.

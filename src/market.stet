@@ -1,7 +1,7 @@
 // What every firm can see: the jobs sold so far, and the routes. No firm's rate is kept here.
 import ./auction { Bid, Bids, lowest_bid }
 import ./costs { Rate, fines, miles, same_route_same_miles }
-import ./day { Day, Stop, Work }
+import ./day { Day, Stop, Work, gets_emptied, gets_loaded, rooms_after }
 import ./firms { ByFirm, Firm }
 import ./quotes { Quote, added_cost, adds_job, all_fines, quote, takes_on }
 import ./town { Job, Town }
@@ -26,6 +26,8 @@ pub type Market {
   claim every firm: Firm, job: Job {
     work_on(@day.route(firm), job) == if has_won(@sales, firm, job) { [:load, :unload] } else { [] }
   }
+  // Every wagon comes home empty.
+  claim every firm: Firm { rooms_after(@day.trips.of(firm)) == 0 }
 
 spec fn work_on(route: [Stop], job: Job) -> [Work] {
   route.filter(stop => stop.job == job).map(stop => stop.work)
@@ -66,9 +68,20 @@ pub fn Market.next_quote(self, firm: Firm, rate: Rate) -> Quote {
   claim result.cost() == added_cost(@day, result.day, firm, rate)
   claim takes_on(@day, result.day, firm, @unsold()[0])
 
-  // The wagon is empty at the end of its route, where nobody waits for it, and whoever has to
-  // vacate the home was sold earlier.
-  quote(@day, firm, rate, @unsold()[0]) else panic("the next job fits at the end of any route")
+  found = quote(@day, firm, rate, @unsold()[0])
+
+  // So the panic below is never reached.
+  prove found is not none by { next_job_fits(self, firm, rate) }
+  found else panic("the next job fits at the end of any route")
+}
+
+// Whoever has won the jobs so far, every firm has a route for the one that's up for bids. Its wagon
+// is empty at the end of its route, and whoever has to vacate the home was sold earlier.
+pub proof fn next_job_fits(market: Market, firm: Firm, rate: Rate) {
+  require not market.unsold().is_empty()
+  claim quote(market.day, firm, rate, market.unsold()[0]) is not none
+
+  next_home_gets_emptied(market)
 }
 
 // Gives the next job to the lowest bidder, which takes the route that it was quoted.
@@ -102,6 +115,7 @@ pub fn Market.sell(edit self, bids: Bids, rates: ByFirm<Rate>) -> Sale {
   }
 
   proof moves_one_more(self, planned, sale)
+  proof still_ends_empty(@day, planned, winner, sale.job)
   self = Market { day: planned, sales: @sales + [sale], holdups }
   prove every firm: Firm {
     @fees(firm) == (old self).fees(firm) + if firm == winner { price } else { 0 }

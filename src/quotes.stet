@@ -1,6 +1,6 @@
 // Prices a job by fitting it into a wagon's route.
 import ./costs { Rate, fines, miles }
-import ./day { Day, Route, Stop, run }
+import ./day { Day, Route, Stop, goes_on_to, is_free_for, run }
 import ./firms { Firm }
 import ./town { Job }
 
@@ -25,6 +25,9 @@ pub fn quote(day: Day, firm: Firm, rate: Rate, job: Job) -> Quote? {
 
   // That timetable has the firm's old stops and the job's two, and the rivals' routes as they were.
   claim if result is some(found) { takes_on(day, found.day, firm, job) }
+
+  // There's always a quote for a wagon that ends up empty, if someone empties the job's new home.
+  claim if is_free_for(day, firm, job) { result is not none }
 
   // No other places for the two stops would be cheaper.
   claim every load_at in 0..=day.route(firm).size {
@@ -53,6 +56,7 @@ pub fn quote(day: Day, firm: Firm, rate: Rate, job: Job) -> Quote? {
     }
   }
 
+  prove is_no_dearer(best, quote_at(day, firm, rate, job, stops, stops))
   best
 }
 
@@ -64,10 +68,12 @@ fn quote_at(day: Day, firm: Firm, rate: Rate, job: Job, load_at: Size, unload_at
   }
 
   claim if result is some(found) { takes_on(day, found.day, firm, job) }
+  claim if load_at == day.route(firm).size and is_free_for(day, firm, job) { result is not none }
 
   var routes = day.routes()
   routes.of(firm).insert(unload_at, Stop { work: :unload, job })
   routes.of(firm).insert(load_at, Stop { work: :load, job })
+  prove if load_at == day.route(firm).size { goes_on_to(day, routes, firm, job) }
   changed = try run(day.town, routes)
   prove adds_job(day.route(firm), changed.route(firm), job, load_at, unload_at)
   Quote {

@@ -14,21 +14,6 @@ spec fn can_make(day: Day, firm: Firm, stop: Stop) -> Bool {
     and (stop.work == :load or gets_emptied(day, stop.job.to))
 }
 
-pub spec fn rooms_after(trip: [Visit]) -> Int { trip.sum(visit => visit.stop.rooms_added()) }
-
-// Whether some wagon loads everyone who lives in this home.
-pub spec fn gets_emptied(day: Day, home: Place) -> Bool {
-  every tenant in day.town.jobs {
-    if tenant.from == home { gets_loaded(day, tenant) }
-  }
-}
-
-pub spec fn gets_loaded(day: Day, job: Job) -> Bool {
-  any firm: Firm {
-    any visit in day.trips.of(firm) { visit.stop == Stop { work: :load, job } }
-  }
-}
-
 // Whether every wagon has either finished its route, or can't make its next stop.
 spec fn is_stuck(day: Day, routes: ByFirm<Route>) -> Bool {
   every firm: Firm {
@@ -81,6 +66,28 @@ proof fn makes_visit(stuck: Day, possible: Day, routes: ByFirm<Route>, firm: Fir
     prove rooms_after(trip[..at + 1]) == rooms_after(trip[..at]) + visit.stop.rooms_added()
     prove can_make(stuck, firm, visit.stop)
   }
+}
+
+// The wagons get through all their earlier stops. That leaves room for the job, and its home empty.
+proof fn finishes_last_job(stuck: Day, earlier: Day, routes: ByFirm<Route>, firm: Firm, job: Job) {
+  require stuck.town == earlier.town, follows(stuck, routes), is_stuck(stuck, routes)
+  require is_free_for(earlier, firm, job), goes_on_to(earlier, routes, firm, job)
+  claim stops_left(stuck, routes) == 0
+
+  prove follows(earlier, routes)
+
+  gets_as_far(stuck, earlier, routes)
+  prove every other: Firm {
+    every i, visit in earlier.trips.of(other) { stuck.trips.of(other)[i].stop == visit.stop }
+  }
+
+  prove gets_emptied(stuck, job.to)
+  spec done = earlier.trips.of(firm).size
+  spec trip = stuck.trips.of(firm)
+  same_stops_same_rooms(trip[..done], earlier.trips.of(firm))
+  prove if trip.size == done { can_make(stuck, firm, routes.of(firm)[done]) }
+  prove if trip.size == done + 1 { can_make(stuck, firm, routes.of(firm)[done + 1]) }
+  prove trip.size == done + 2
 }
 
 proof fn same_stops_same_rooms(a: [Visit], b: [Visit]) {
