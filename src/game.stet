@@ -1,12 +1,12 @@
 // One game: the public market, and the secrets that are kept until the day is over.
 import random { Rng }
-import ./auction { Bid, Bids }
+import ./auction { Bid, Bids, lowest_bid }
 import ./costs { Rate, highest_rate, lowest_rate }
 import ./firms { ByFirm, Firm }
 import ./gossip { Gossip }
 import ./leases
 import ./market { Market, Sale }
-import ./quotes { Quote }
+import ./quotes { Quote, added_cost }
 import ./rivals { Margin, Rival, fattest_margin, thinnest_margin }
 
 pub type Game {
@@ -18,6 +18,7 @@ pub type Game {
   // For each job, the margin that each rival wants.
   margins: List<[Margin; 2]>,
 }
+  claim @true_costs.size == @market.sales.size and @margins.size == @market.day.town.jobs.size
 
 pub fn Game.new(seed: u32) -> Game {
   var rng = random.new(seed)
@@ -31,14 +32,29 @@ fn draw_rate(edit rng: Rng) -> Rate { rng.between(lowest_rate, highest_rate) }
 
 fn draw_margin(edit rng: Rng) -> Margin { rng.between(thinnest_margin, fattest_margin) }
 
-pub fn Game.is_over(self) -> Bool { @market.unsold().is_empty() }
+pub fn Game.is_over(self) -> Bool {
+  // The bidding goes on until every household has a mover.
+  claim result == every job in @market.day.town.jobs {
+    any sale in @market.sales { sale.job == job }
+  }
 
-pub fn Game.next_quote(self, firm: Firm) -> Quote { @market.next_quote(firm, @rates.of(firm)) }
+  @market.unsold().is_empty()
+}
+
+pub fn Game.next_quote(self, firm: Firm) -> Quote {
+  claim result.cost() == added_cost(@market.day, result.day, firm, @rates.of(firm))
+
+  @market.next_quote(firm, @rates.of(firm))
+}
 
 pub fn Game.profit(self, firm: Firm) -> Int { @market.profit(firm, @rates.of(firm)) }
 
 // Returns the firms with the highest profit.
 pub fn Game.leaders(self) -> List<Firm> {
+  claim every firm: Firm {
+    result.has(firm) == (@profit(firm) == max(@profit(:you), max(@profit(:ox), @profit(:swift))))
+  }
+
   Firm.all.filter(firm => firm.rivals().all(rival => @profit(firm) >= @profit(rival)))
 }
 
@@ -61,6 +77,26 @@ pub fn Game.bid(edit self, yours: Bid?) -> Sale {
   // The rivals' bids were settled before yours was known.
   claim result.bids
     == Bids { you: yours, ox: (old self).sealed_bid(:ox), swift: (old self).sealed_bid(:swift) }
+
+  // The next job goes to the lowest of those bids, and the winner takes the route that it was
+  // quoted.
+  claim (result.winner, result.price) == lowest_bid(result.bids, (old self).market.jobs_won())
+  claim result.job == (old self).market.unsold()[0]
+  claim @market.sales == (old self).market.sales + [result]
+  claim @market.day == (old self).next_quote(result.winner).day
+  claim @rates == old @rates
+
+  // The winner gains its bid less its quote, and nobody else gains or loses a dollar.
+  claim @profit(result.winner) - (old self).profit(result.winner)
+    == result.price - (old self).next_quote(result.winner).cost()
+  claim result.winner == :you or @profit(:you) == (old self).profit(:you)
+  claim result.winner == :ox or @profit(:ox) == (old self).profit(:ox)
+  claim result.winner == :swift or @profit(:swift) == (old self).profit(:swift)
+
+  // Each firm's own quote is kept for the end of the day.
+  claim @true_costs.last() is some(kept)
+    and @true_costs == old @true_costs + [kept]
+    and every firm: Firm { kept.of(firm) == (old self).next_quote(firm).cost() }
 
   bids = Bids { you: yours, ox: @sealed_bid(:ox), swift: @sealed_bid(:swift) }
   @true_costs.push(ByFirm {
