@@ -93,6 +93,9 @@ pub fn Game.bid(edit self, yours: Bid?) -> Sale {
   claim result.winner == :ox or @profit(:ox) == (old self).profit(:ox)
   claim result.winner == :swift or @profit(:swift) == (old self).profit(:swift)
 
+  // The gossip hears the opened bids, and learns from nothing else but the public market.
+  claim @gossip == (old @gossip).after_hearing(old @market, result.bids, result.winner)
+
   // Each firm's own quote is kept for the end of the day.
   claim @true_costs.last() is some(kept)
     and @true_costs == old @true_costs + [kept]
@@ -107,6 +110,6 @@ pub fn Game.bid(edit self, yours: Bid?) -> Sale {
 
   before = @market
   sale = @market.sell(bids, @rates)
-  @gossip.hear(before, bids, sale.winner)
+  @gossip = @gossip.after_hearing(before, bids, sale.winner)
   sale
 }

@@ -17,6 +17,18 @@ test "whatever you bid, each firm makes its winning bids less their quotes" (
   expect not game.leaders().is_empty()
 }
 
+test "your losing bids change what the rivals guess, and so what they ask" {
+  var quiet = Game.new(1), loud = Game.new(1), dearer = 0
+  while not quiet.is_over() and quiet.market.day == loud.market.day {
+    (passed, outbid) = (quiet.bid(none).bids, loud.bid(9999).bids)
+    expect outbid.ox >= passed.ox and outbid.swift >= passed.swift
+    if outbid.ox > passed.ox or outbid.swift > passed.swift { dearer += 1 }
+  }
+
+  expect quiet.gossip.rate(:you) == 10 and loud.gossip.rate(:you) == 12
+  expect dearer > 0
+}
+
 // Returns how many of 40 games each firm wins.
 fn wins_against(player: fn(Game) -> Bid) -> ByFirm<Int> {
   var wins = ByFirm { you: 0, ox: 0, swift: 0 }

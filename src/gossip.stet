@@ -28,7 +28,13 @@ pub fn Gossip.cost(self, market: Market, firm: Firm) -> Int {
 
 // Learns from the losing bids for the market's next job. A winning bid says little, since a firm
 // that's well placed asks for as much as it dares.
-pub fn Gossip.hear(edit self, market: Market, bids: Bids, winner: Firm) {
+pub fn Gossip.after_hearing(self, market: Market, bids: Bids, winner: Firm) -> Gossip {
+  // A pass or a win gives nothing away.
+  claim every firm: Firm {
+    if firm == winner or bids.of(firm) is none { result.readings.of(firm) == @readings.of(firm) }
+  }
+
+  var readings = copy @readings
   for firm in winner.rivals() {
     bid = bids.of(firm) else continue
     guess = market.next_quote(firm, @rate(firm))
@@ -36,6 +42,8 @@ pub fn Gossip.hear(edit self, market: Market, bids: Bids, winner: Firm) {
     for_miles = bid - usual_margin - guess.own_fines - guess.rivals_fines
 
     // Everyone knows the range of the rates, so a wild bid only suggests one end of it.
-    @readings.of(firm).push((for_miles / guess.extra_miles).clamp(lowest_rate, highest_rate))
+    readings.of(firm).push((for_miles / guess.extra_miles).clamp(lowest_rate, highest_rate))
   }
+
+  Gossip { readings }
 }
