@@ -58,15 +58,26 @@ pub fn Game.leaders(self) -> List<Firm> {
   Firm.all.filter(firm => firm.rivals().all(rival => @profit(firm) >= @profit(rival)))
 }
 
+fn Game.margin(self, rival: Rival) -> Margin { @margins[@market.sales.size][Int(rival)] }
+
 fn Game.sealed_bid(self, rival: Rival) -> Bid {
-  margin = @margins[@market.sales.size][Int(rival)]
-  rival.bid(@market, @gossip, @rates.of(rival.firm), margin)
+  // Ox never works at a loss.
+  claim if rival == :ox { result > @next_quote(:ox).cost() }
+
+  rival.bid(@market, @gossip, @rates.of(rival.firm), @margin(rival))
 }
 
-// A rival's bid is the same whatever the other firms' secret rates are.
+// Whether two games agree in all that's public, and in this firm's rate. They may differ in the
+// other firms' rates, in the true costs and in the rivals' margins.
+pub spec fn look_alike(a: Game, b: Game, firm: Firm) -> Bool {
+  identical(a.market, b.market)
+    and identical(a.gossip, b.gossip)
+    and a.rates.of(firm) == b.rates.of(firm)
+}
+
+// A rival's bid is the same whatever the other firms' secrets are.
 pub proof fn rates_are_secret(a: Game, b: Game, rival: Rival) {
-  require identical(a, Game { ..b, rates: a.rates, true_costs: a.true_costs })
-  require a.rates.of(rival.firm) == b.rates.of(rival.firm)
+  require not a.is_over(), look_alike(a, b, rival.firm), a.margin(rival) == b.margin(rival)
   claim a.sealed_bid(rival) == b.sealed_bid(rival)
 }
 

@@ -10,6 +10,7 @@ const middle_rate = (lowest_rate + highest_rate) / 2
 
 // The rates that each firm's bids have suggested so far.
 pub type Gossip { readings: ByFirm<List<Rate>> }
+  claim every firm: Firm { not @readings.of(firm).is_empty() }
 
 pub fn Gossip.new() -> Gossip {
   Gossip { readings: ByFirm { you: [middle_rate], ox: [middle_rate], swift: [middle_rate] } }

@@ -3,7 +3,7 @@ import unicode
 import ./auction { tie_order }
 import ./costs { fine_per_minute, highest_rate, lowest_rate }
 import ./firms { Firm }
-import ./game { Game }
+import ./game { Game, look_alike }
 import ./market { Market, Sale }
 import ./quotes { Quote, quote }
 import ./rivals { savings }
@@ -170,4 +170,23 @@ pub fn opening(before: Game, after: Game, sale: Sale) -> Text {
   }
 
   text
+}
+
+// Nothing that the player is shown during the bidding depends on the rivals' secrets. A new screen
+// needs a line here.
+pub proof fn screens_keep_secrets(a: Game, b: Game, seed: u32, number: JobNumber) {
+  require look_alike(a, b, :you)
+  claim welcome(a, seed) == welcome(b, seed)
+  claim job_list(a) == job_list(b)
+  claim next_job(a) == next_job(b)
+  claim job_quote(a, number) == job_quote(b, number)
+  claim your_route(a) == your_route(b)
+  claim map(a) == map(b)
+  claim prompt(a) == prompt(b)
+}
+
+// The opening of the bids gives away no more than the bids and the routes.
+pub proof fn opening_keeps_secrets(a: Game, a_after: Game, b: Game, b_after: Game, sale: Sale) {
+  require look_alike(a, b, :you), look_alike(a_after, b_after, :you)
+  claim opening(a, a_after, sale) == opening(b, b_after, sale)
 }

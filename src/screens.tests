@@ -59,3 +59,14 @@ test "you're told when a rival pays for holding you up" {
 
   expect told > 0
 }
+
+test "the gossip line gives each rival's cost at the guessed rate, and not at its real one" {
+  var game = Game.new(1)
+  expect (game.next_quote(:ox).cost(), game.next_quote(:swift).cost()) == (18 * 8, 18 * 9)
+  expect next_job(game).contains("Gossip says it would cost Ox about $180 and Swift about $180.")
+
+  // Ox loses with $152 for 18 miles, which brings its guessed rate down to $9.
+  _ = game.bid(none)
+  expect (game.next_quote(:ox).extra_miles, game.next_quote(:swift).extra_miles) == (14, 14)
+  expect next_job(game).contains("Gossip says it would cost Ox about $126 and Swift about $140.")
+}
