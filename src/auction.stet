@@ -15,6 +15,9 @@ pub table Bids.of(self, firm: Firm) -> Bid? {
 // Lists the firms in the order in which they win ties: fewest jobs first, and then as they're
 // listed.
 pub fn tie_order(jobs_won: ByFirm<Int>) -> List<Firm> {
+  claim result.size == 3 and every firm: Firm { result.has(firm) }
+  claim wins_tie(jobs_won, result[0], result[1]) and wins_tie(jobs_won, result[1], result[2])
+
   Firm.all.sorted_by(firm => jobs_won.of(firm))
 }
 
@@ -26,14 +29,16 @@ pub fn lowest_bid(bids: Bids, jobs_won: ByFirm<Int>) -> (Firm, Bid) {
   }
 
   claim every other: Firm {
-    if other != result.0 and bids.of(other) == result.1 {
-      jobs_won.of(result.0) < jobs_won.of(other)
-        or (jobs_won.of(result.0) == jobs_won.of(other) and Int(result.0) < Int(other))
-    }
+    if other != result.0 and bids.of(other) == result.1 { wins_tie(jobs_won, result.0, other) }
   }
 
   price = min(bids.you else bids.ox, min(bids.ox, bids.swift))
   winner = tie_order(jobs_won).first_where(firm => bids.of(firm) == price)
     else panic("the lowest bid is somebody's")
   (winner, price)
+}
+
+spec fn wins_tie(jobs_won: ByFirm<Int>, firm: Firm, other: Firm) -> Bool {
+  jobs_won.of(firm) < jobs_won.of(other)
+    or (jobs_won.of(firm) == jobs_won.of(other) and Int(firm) < Int(other))
 }

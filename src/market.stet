@@ -47,6 +47,8 @@ pub fn Market.unsold(self) -> [Job] { @day.town.jobs[@sales.size..] }
 pub fn Market.sale_of(self, job: Job) -> Sale? { @sales.first_where(sale => sale.job == job) }
 
 pub fn Market.jobs_won(self) -> ByFirm<Int> {
+  claim every firm: Firm { result.of(firm) == @sales.count(sale => sale.winner == firm) }
+
   ByFirm {
     you: @sales.count(sale => sale.winner == :you),
     ox: @sales.count(sale => sale.winner == :ox),

@@ -70,3 +70,35 @@ test "the gossip line gives each rival's cost at the guessed rate, and not at it
   expect (game.next_quote(:ox).extra_miles, game.next_quote(:swift).extra_miles) == (14, 14)
   expect next_job(game).contains("Gossip says it would cost Ox about $126 and Swift about $140.")
 }
+
+// Returns the rest of the first line that has this label.
+fn after(text: Str, label: Str) -> Text {
+  rest = text.cut_text(label).1 else panic("there's no {label}")
+  rest.lines()[0]
+}
+
+// Returns the lower of the rivals' sealed bids, by passing in a copy of the game.
+fn bid_to_match(game: Game) -> Int {
+  var trial = copy game
+  trial.bid(none).price
+}
+
+type Offset = Int where -1 <= it <= 1  // With this, a bid just wins, ties or just loses.
+
+test "the tie order that's shown is the one that settles the tie" (
+  seed: u32,
+  offsets: [Offset; job_count],
+) {
+  var game = Game.new(seed), ranks = [(0, 1, "You"), (0, 2, "Ox"), (0, 3, "Swift")]
+  for offset in offsets {
+    shown = after(next_job(game), "Tie order: ").trim_suffix(".").split_text(", ").list()
+    expect shown == ranks.sorted().map(rank => rank.2)
+
+    before = game
+    sale = game.bid(max(bid_to_match(game) + offset, 0))
+    lowest = Firm.all.filter(firm => sale.bids.of(firm) == sale.price).map(firm => firm.title)
+    expect shown.first_where(title => lowest.has(title)) == sale.winner.title
+    expect opening(before, game, sale).contains("by the tie order") == (lowest.size > 1)
+    ranks[Int(sale.winner)].0 += 1
+  }
+}
