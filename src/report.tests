@@ -1,5 +1,5 @@
-import ./samples { day_of, move }
-import ./town { Town }
+import ./samples { at, blocks_apart, day_of, minutes_in, move, number_in }
+import ./town { Place, Town }
 
 test "the diary tells the firms' day in order, with empty miles, waits and fines" {
   town = Town {
@@ -47,4 +47,112 @@ test "the printed books add up" (seed: u32, markups: [i8; 12]) {
     expect figures(text, "Profit")[firm]
       == ["Fees", "Driving", "Late fines", "Holdups"].sum(title => figures(text, title)[firm])
   }
+}
+
+// What an onlooker counts for one wagon.
+data Tally {
+  place: Place,
+  free_at: Int = 480,
+  rooms: Int = 0,
+  miles: Int = 0,
+  empty_miles: Int = 0,
+  fines: Int = 0,
+}
+
+fn Tally.drive(edit self, to: Place, is_there_by: Int) {
+  blocks = blocks_apart(@place, to)
+  expect @free_at + 4 * blocks <= is_there_by
+  @miles += blocks
+  if @rooms == 0 { @empty_miles += blocks }
+  @place = to
+}
+
+const yards = ["E5", "C2", "H2"]
+
+// Follows the wagons through a printed diary, and checks the rules of the day from that alone.
+fn follow_diary(text: Str, game: Game) -> List<Tally> {
+  jobs = game.market.day.town.jobs
+  var tallies = yards.map(yard => Tally { place: at(yard) })
+  var loaded_at = Map<Int, Int>(), moved_in = Set<Int>()
+  for line in text.lines() {
+    words = line.words().list()
+    [time, title, verb, family, ..] = words else continue
+    firm = Firm.all.first_where(each => each.title == title) else continue
+    edit wagon = tallies[Int(firm)]
+    if verb.starts_with("get") { wagon.drive(at(yards[Int(firm)]), minutes_in(time)) }
+    job = jobs.first_where(each => household(each) == family) else continue
+    (starts, ends) = (minutes_in(time), minutes_in(time[6..]))
+    expect firm == game.market.sales[job.number - 1].winner and ends - starts == 4 * job.rooms
+    wagon.drive(at(words[5]), starts)
+    wagon.free_at = ends
+    if verb.starts_with("load") {
+      expect wagon.place == job.from and starts >= job.ready and not loaded_at.has(job.number)
+      loaded_at[job.number] = ends
+      wagon.rooms += job.rooms
+      expect wagon.rooms <= 8
+    } else {
+      expect wagon.place == job.to and loaded_at.has(job.number) and not moved_in.has(job.number)
+      for tenant in jobs.filter(each => each.from == job.to) {
+        expect loaded_at.get(tenant.number) is some(emptied) and emptied <= starts
+      }
+
+      moved_in.add(job.number)
+      wagon.rooms -= job.rooms
+      wagon.fines += 2 * max(ends - job.due, 0)
+    }
+  }
+
+  expect moved_in.size == 12
+  expect tallies.map(tally => tally.place) == yards.map(at)
+  tallies
+}
+
+test "the printed day keeps the rules, and each firm's books are those of its own wagon" (
+  seed: u32,
+  markups: [i8; 12],
+) {
+  var game = Game.new(seed), jobs = [0, 0, 0], fees = [0, 0, 0]
+  for markup in markups {
+    sale = game.bid(max(game.next_quote(:you).cost() + markup, 0))
+    jobs[Int(sale.winner)] += 1
+    fees[Int(sale.winner)] += sale.price
+  }
+
+  text = moving_day(game)
+  tallies = follow_diary(text, game)
+  expect figures(text, "Miles") == tallies.map(tally => tally.miles)
+  expect figures(text, "Empty miles") == tallies.map(tally => tally.empty_miles)
+  expect figures(text, "Late fines") == tallies.map(tally => -tally.fines)
+  expect figures(text, "Jobs") == jobs and figures(text, "Fees") == fees
+  expect figures(text, "Rate") == [game.rates.you, game.rates.ox, game.rates.swift]
+
+  profits = figures(text, "Profit")
+  best = max(profits[0], max(profits[1], profits[2]))
+  last_line = text.lines().last() else ""
+  expect number_in(last_line[last_line.find('$') else 0..]) == best.abs()
+  expect last_line.contains("-$") == (best < 0)
+  for column, title in ["You", "Ox", "Swift"] {
+    expect last_line.contains(title) == (profits[column] == best)
+  }
+}
+
+test "the true costs that are printed are each firm's own quotes, and explain its profit" (
+  seed: u32,
+  markups: [i8; 12],
+) {
+  var game = Game.new(seed), rows = List<List<Text>>(), profits = [0, 0, 0]
+  for markup in markups {
+    quoted = Firm.all.map(firm => game.next_quote(firm).cost())
+    sale = game.bid(max(quoted[0] + markup, 0))
+    var cells = quoted.map(dollars)
+    cells[Int(sale.winner)].insert(0, "*")
+    rows.push(["{sale.job.number}", household(sale.job), dollars(sale.price)] + cells)
+    profits[Int(sale.winner)] += sale.price - quoted[Int(sale.winner)]
+  }
+
+  text = moving_day(game)
+  printed = (text.cut_text("(* won it):\n").1 else "").lines().map(line => line.words().list())
+  expect printed[0] == ["Job", "Family", "Price", "You", "Ox", "Swift"]
+  expect printed[1..13].map(words => words.join(" ")) == rows.map(cells => cells.join(" "))
+  expect figures(text, "Profit") == profits
 }
