@@ -55,3 +55,42 @@ test "the rivals' bids don't depend on yours, and matching the lower one is a ti
     expect not run_command("--seed 1", input: "{lowest + 1}").stdout.contains("You win")
   })
 }
+
+// This ties the program's output to the screens that are proved to keep the rivals' secrets.
+test "a whole game prints the screens that are asked for, and opens the books last" with scenarios {
+  var game = Game.new(7), input = ""
+  var expected = screens.welcome(game, 7) + "\n"
+  for number in 1..=12 {
+    expected += screens.next_job(game)
+    for (line, answer) in [
+      ("jobs", screens.job_list(game)),
+      ("quote {13 - number}", screens.job_quote(game, 13 - number)),
+      ("route", screens.your_route(game)),
+      ("map", screens.map(game)),
+      ("help", screens.help()),
+    ] {
+      input += "{line}\n"
+      expected += screens.prompt(game) + answer
+    }
+
+    bid: Bid? = if number % 3 == 0 { none } else { 15 * number }
+    input += (bid.map(amount => "{amount}") else "pass") + "\n"
+    before = game
+    sale = game.bid(bid)
+    expected += screens.prompt(before) + screens.opening(before, game, sale) + "\n"
+  }
+
+  expected += report.moving_day(game)
+  with_game(() => {
+    played = run_command("--seed 7", input: input + "jobs\n")
+    expect played.stdout == expected and played.stderr == "" and played.exit_code == 0
+  })
+}
+
+test "quitting ends the game without opening the books" with scenarios {
+  with_game(() => {
+    played = run_command("--seed 1", input: "quit\npass\n")
+    expect played.exit_code == 0 and not played.stdout.contains("The bids")
+    expect played.stdout.ends_with("help)\nYou leave before the bidding is over.\n")
+  })
+}

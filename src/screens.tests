@@ -176,3 +176,38 @@ test "the job list gives each job's terms, and who won it or what it would cost"
 
     """
 }
+
+test "your profit moves by your bid less the cost that you were shown, and by nothing else" (
+  seed: u32,
+  offsets: [Offset; job_count],
+) {
+  var game = Game.new(seed), profit = 0
+  expect welcome(game, seed).contains("costs you ${game.rates.you} a mile")
+  for offset in offsets {
+    before = game
+    bid = max(bid_to_match(game) + offset, 0)
+    gain = bid - number_in(after(next_job(game), "Your extra cost is "))
+    sale = game.bid(bid)
+    opened = opening(before, game, sale)
+    expect after(opened, "The bids: ")
+      == "You {dollars(bid)}, Ox {dollars(sale.bids.ox)}, Swift {dollars(sale.bids.swift)}."
+    if sale.winner == :you {
+      profit += gain
+      expect number_in(after(opened, if gain < 0 { "You lose " } else { "You make " }))
+        == gain.abs()
+      expect number_in(after(opened, "your profit stands at ")) == profit
+    }
+
+    expect number_in(after(your_route(game), "Your profit stands at ")) == profit
+  }
+}
+
+test "the map has the route that you'd get by winning, and leaves out the rivals' jobs" {
+  var game = Game.new(1)
+  _ = game.bid(none)
+  _ = game.bid(0)
+  shown = map(game)
+  _ = game.bid(0)
+  expect shown.starts_with(street_map(game.market.day, :you, game.market.day.town.jobs[1..]))
+  expect shown.contains("if you win job 3.")
+}
