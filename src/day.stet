@@ -1,6 +1,8 @@
 // Runs the three wagons' routes together, since one may have to wait for another to empty a home.
 import ./firms { ByFirm, Firm }
-import ./town { Job, Place, Town, day_starts, miles_between, minutes_per_mile, wagon_capacity }
+import ./town {
+  Job, Place, Town, day_starts, miles_between, minutes_per_mile, minutes_per_room, wagon_capacity,
+}
 
 part proofs/day
 
@@ -17,7 +19,7 @@ pub type Day { pub readonly town: Town, pub readonly trips: ByFirm<List<Visit>> 
   // No wagon carries more than it holds.
   claim every firm: Firm { stays_within_capacity(@trips.of(firm)) }
   // A wagon drives to one stop at a time, so its visits happen in the order in which they're
-  // listed.
+  // listed. Each takes its full time, and no loading starts before its window opens.
   claim every firm: Firm { keeps_time(firm, @trips.of(firm)) }
   // No wagon starts to unload until everyone who lived in that home has been loaded.
   claim every firm: Firm {
@@ -45,7 +47,9 @@ spec fn keeps_time(firm: Firm, trip: [Visit]) -> Bool {
     leaves = if i == 0 { day_starts } else { trip[i - 1].ends }
     visit.miles == miles_between(origin, visit.stop.place())
       and visit.arrives == leaves + visit.miles * minutes_per_mile
-      and day_starts <= visit.arrives <= visit.starts < visit.ends
+      and day_starts <= visit.arrives <= visit.starts
+      and visit.ends == visit.starts + visit.stop.job.rooms * minutes_per_room
+      and (visit.stop.work == :unload or visit.starts >= visit.stop.job.ready)
   }
 }
 
