@@ -23,13 +23,19 @@ pub fn quote(day: Day, firm: Firm, rate: Rate, job: Job) -> Quote? {
     found.rate == rate and found.cost() == added_cost(day, found.day, firm, rate)
   }
 
+  // So are the parts that the player is shown.
+  claim if result is some(found) {
+    found.extra_miles == miles(found.day, firm) - miles(day, firm)
+      and found.own_fines == fines(found.day, firm) - fines(day, firm)
+  }
+
   // That timetable has the firm's old stops and the job's two, and the rivals' routes as they were.
   claim if result is some(found) { takes_on(day, found.day, firm, job) }
 
   // There's always a quote for a wagon that ends up empty, if someone empties the job's new home.
   claim if is_free_for(day, firm, job) { result is not none }
 
-  // No other places for the two stops would be cheaper.
+  // No other places for the two stops would be cheaper. `quote_at` says what each would cost.
   claim every load_at in 0..=day.route(firm).size {
     every unload_at in load_at..=day.route(firm).size {
       is_no_dearer(result, quote_at(day, firm, rate, job, load_at, unload_at))
@@ -67,13 +73,39 @@ fn quote_at(day: Day, firm: Firm, rate: Rate, job: Job, load_at: Size, unload_at
     found.rate == rate and found.cost() == added_cost(day, found.day, firm, rate)
   }
 
+  claim if result is some(found) {
+    found.extra_miles == miles(found.day, firm) - miles(day, firm)
+      and found.own_fines == fines(found.day, firm) - fines(day, firm)
+  }
+
   claim if result is some(found) { takes_on(day, found.day, firm, job) }
+
+  // The stops go just where they're asked for, and that's refused only if it's impossible.
+  claim if result is some(found) {
+    adds_job(day.route(firm), found.day.route(firm), job, load_at, unload_at)
+  }
+
+  claim every possible: Day {
+    if takes_on(day, possible, firm, job)
+        and adds_job(day.route(firm), possible.route(firm), job, load_at, unload_at) {
+      result is not none
+    }
+  }
+
   claim if load_at == day.route(firm).size and is_free_for(day, firm, job) { result is not none }
 
   var routes = day.routes()
   routes.of(firm).insert(unload_at, Stop { work: :unload, job })
   routes.of(firm).insert(load_at, Stop { work: :load, job })
   prove if load_at == day.route(firm).size { goes_on_to(day, routes, firm, job) }
+  prove adds_job(day.route(firm), routes.of(firm), job, load_at, unload_at)
+  prove every possible: Day {
+    if takes_on(day, possible, firm, job)
+        and adds_job(day.route(firm), possible.route(firm), job, load_at, unload_at) {
+      possible.routes() == routes
+    }
+  }
+
   changed = try run(day.town, routes)
   prove adds_job(day.route(firm), changed.route(firm), job, load_at, unload_at)
   Quote {
