@@ -74,20 +74,12 @@ proof fn finishes_last_job(stuck: Day, earlier: Day, routes: ByFirm<Route>, firm
   require is_free_for(earlier, firm, job), goes_on_to(earlier, routes, firm, job)
   claim stops_left(stuck, routes) == 0
 
-  prove follows(earlier, routes)
-
   gets_as_far(stuck, earlier, routes)
-  prove every other: Firm {
-    every i, visit in earlier.trips.of(other) { stuck.trips.of(other)[i].stop == visit.stop }
-  }
 
   prove gets_emptied(stuck, job.to)
   spec done = earlier.trips.of(firm).size
   spec trip = stuck.trips.of(firm)
   same_stops_same_rooms(trip[..done], earlier.trips.of(firm))
-  prove if trip.size == done { can_make(stuck, firm, routes.of(firm)[done]) }
-  prove if trip.size == done + 1 { can_make(stuck, firm, routes.of(firm)[done + 1]) }
-  prove trip.size == done + 2
 }
 
 proof fn same_stops_same_rooms(a: [Visit], b: [Visit]) {

@@ -10,8 +10,6 @@ proof fn moves_one_more(market: Market, planned: Day, sale: Sale) {
       == if has_won(market.sales + [sale], firm, job) { [:load, :unload] } else { [] }
   } by {
     prove not has_won(market.sales, firm, sale.job)
-    prove has_won(market.sales + [sale], firm, job)
-      == (has_won(market.sales, firm, job) or (firm == sale.winner and job == sale.job))
     if firm == sale.winner {
       adds_work(market.day.route(firm), planned.route(firm), sale.job, job)
     }
@@ -33,12 +31,11 @@ proof fn adds_work(before: [Stop], after: [Stop], added: Job, job: Job) {
     spec last = before[unload_at..]
     spec load = Stop { work: :load, job: added }
     spec unload = Stop { work: :unload, job: added }
+
+    // The old route is these three pieces, and the new one has the two stops between them.
     prove before == first + between + last
-    work_joins(first, between, job)
     work_joins(first + between, last, job)
-    work_joins(first, [load], job)
     work_joins(first + [load], between, job)
-    work_joins(first + [load] + between, [unload], job)
     work_joins(first + [load] + between + [unload], last, job)
   }
 }
@@ -53,7 +50,6 @@ proof fn still_ends_empty(before: Day, after: Day, winner: Firm, job: Job) {
   claim every firm: Firm {
     rooms_after(after.trips.of(firm)) == rooms_after(before.trips.of(firm))
   } by {
-    rooms_by_route(before, firm)
     rooms_by_route(after, firm)
     prove every load_at: Int, unload_at: Int {
       if adds_job(before.route(firm), after.route(firm), job, load_at, unload_at) {
@@ -73,17 +69,8 @@ proof fn adds_no_rooms(before: [Stop], after: [Stop], job: Job, load_at: Int, un
 
   spec first = before[..load_at]
   spec between = before[load_at..unload_at]
-  spec last = before[unload_at..]
   spec load = Stop { work: :load, job }
-  spec unload = Stop { work: :unload, job }
-  prove before == first + between + last
-  rooms_join(first, between)
-  rooms_join(first + between, last)
-  rooms_join(first, [load])
   rooms_join(first + [load], between)
-  rooms_join(first + [load] + between, [unload])
-  rooms_join(first + [load] + between + [unload], last)
-  prove rooms_on([load]) == job.rooms and rooms_on([unload]) == -job.rooms
 }
 
 proof fn rooms_join(a: [Stop], b: [Stop]) { claim rooms_on(a + b) == rooms_on(a) + rooms_on(b) }
@@ -102,9 +89,9 @@ proof fn next_home_gets_emptied(market: Market) {
   prove every at, tenant in jobs {
     if tenant.from == next.to { gets_loaded(market.day, tenant) }
   } by {
+    // The town lists a tenant before whoever moves in.
     prove at < market.sales.size
     spec winner = market.sales[at].winner
-    prove has_won(market.sales, winner, tenant)
     prove work_on(market.day.route(winner), tenant) == [:load, :unload]
     has_loading(market.day.route(winner), tenant)
   }
@@ -113,6 +100,4 @@ proof fn next_home_gets_emptied(market: Market) {
 proof fn has_loading(route: [Stop], job: Job) {
   require work_on(route, job) == [:load, :unload]
   claim any stop in route { stop == Stop { work: :load, job } }
-
-  prove route.filter(stop => stop.job == job)[0] == Stop { work: :load, job }
 }
