@@ -54,3 +54,15 @@ test "a player who heeds the gossip is an even match for the rivals" {
 
   for firm in Firm.all { expect 8 <= wins.of(firm) <= 20 }
 }
+
+test "a rival's margin can't be read from its last one, or from the other rival's" {
+  var game = Game.new(1), wanted = List<(Margin, Margin)>()
+  while not game.is_over() {
+    wanted.push((game.margin(:ox), game.margin(:swift)))
+    _ = game.bid(none)
+  }
+
+  expect Set.of(wanted.map(pair => pair.0)).size >= 6
+    and Set.of(wanted.map(pair => pair.1)).size >= 6
+  expect wanted.count(pair => pair.0 != pair.1) >= 9
+}

@@ -1,4 +1,5 @@
-import ./samples { at, blocks_apart, minutes_in, number_in }
+import ./samples { at, blocks_apart, day_of, minutes_in, move, number_in }
+import ./town { Town }
 
 // Adds up the miles in the first column of a printed route.
 fn printed_miles(text: Str) -> Int {
@@ -100,7 +101,9 @@ test "the tie order that's shown is the one that settles the tie" (
     sale = game.bid(max(bid_to_match(game) + offset, 0))
     lowest = Firm.all.filter(firm => sale.bids.of(firm) == sale.price).map(firm => firm.title)
     expect shown.first_where(title => lowest.has(title)) == sale.winner.title
-    expect opening(before, game, sale).contains("by the tie order") == (lowest.size > 1)
+    winner = ["You win", "Ox wins", "Swift wins"][Int(sale.winner)]
+    reason = if lowest.size > 1 { " by the tie order" } else { "" }
+    expect opening(before, game, sale).lines()[1] == "{winner} job {sale.job.number}{reason}."
     ranks[Int(sale.winner)].0 += 1
   }
 }
@@ -210,4 +213,47 @@ test "the map has the route that you'd get by winning, and leaves out the rivals
   _ = game.bid(0)
   expect shown.starts_with(street_map(game.market.day, :you, game.market.day.town.jobs[1..]))
   expect shown.contains("if you win job 3.")
+}
+
+// Returns the cost that the job list shows, if it shows one.
+fn listed_cost(game: Game, number: Int) -> Int? {
+  job_list(game).lines()[number].cut_text("would cost you ").1.map(number_in)
+}
+
+test "the savings that are shown are the three largest that winning brings to the job list" (
+  seed: u32,
+) {
+  var game = Game.new(seed)
+  before = game
+  shown = next_job(game).cut_text("Winning it would cheapen ").1.map(rest => rest.lines()[0])
+  if game.bid(0).winner != :you { return }
+
+  var drops = List<(Int, Int)>()
+  for number in 2..=job_count {
+    was = listed_cost(before, number) else continue
+    now = listed_cost(game, number) else panic("a job that had a quote still has one")
+    if now < was { drops.push((now - was, number)) }
+  }
+
+  best = drops.sorted().first_items(3).map(((change, number)) => "job {number} by ${-change}")
+  expect (shown else ".") == best.join(", ") + "."
+}
+
+test "a quote's own fines and its rivals' are shown apart" {
+  town = Town { jobs: [move(1, "E3", "H3")] }
+  day = day_of(town, "+1 -1")
+  found = Quote { day, rate: 9, extra_miles: 10, own_fines: 4, rivals_fines: 16 }
+  expect priced_route(found, town.jobs[0]).lines()[0]
+    == "Your extra cost is $110 (10 more miles at $9, $4 in fines, $16 for holding up rivals), by this route:"
+}
+
+test "a job is described with its terms, and with the firm that empties its new home" {
+  var game = Game.new(1)
+  _ = game.bid(none)
+  expect job_quote(game, 1) == "Job 1 went to Swift for $127.\n"
+  expect job_quote(game, 12).starts_with("""
+    Levy: 2 rooms from F4 to H6, between 09:30 and 12:15.
+    Abbott must leave H6 first (job 1, won by Swift).
+
+    """)
 }
