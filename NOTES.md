@@ -11,6 +11,8 @@
 ## Rules that must always hold
 1. The lowest bid wins. A tie goes to the firm with the fewest jobs, and then to the one listed first.
 2. Bids are sealed: no rival sees my bid before it makes its own, and none is told my rate per mile.
+   Nothing that I'm shown before the day runs is worked out from a rival's secret rate, apart from
+   its opened bids and its route.
 3. No wagon carries more than it holds.
 4. No wagon unloads into a home until the household that lived there has been loaded.
 5. A quoted extra cost comes with a route that achieves it. If I win, my profit changes by my bid

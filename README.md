@@ -30,24 +30,48 @@ guess your rate per mile from your losing bids, and undercut what they think you
 works at a loss, while Swift gambles on jobs that make later ones cheap.
 
 ## What's proved
-- The lowest bid wins, with ties settled as above. Counting each firm's jobs is only tested.
+- The lowest bid wins, with ties settled as above, by the number of jobs that each firm has won.
 - The rivals' bids don't depend on the bid that you make for the same job, or on another firm's
-  secret rate, beyond what its earlier bids and its route have given away.
+  secret rate or margin, beyond what its earlier bids and its route have given away.
+- Nor does any screen that you see during the bidding depend on the rivals' secrets, beyond their
+  opened bids and their routes. The gossip hears each job's opened bids, and learns only from those
+  and the routes. A pass or a win doesn't change its guess.
 - In every timetable, quoted or run, no wagon carries more than it holds, and none starts to unload
-  until the household that lived in that home has been loaded.
-- A quote is exactly what its timetable adds in miles and fines. That timetable is the old routes
-  with the job's loading and then its unloading put in, and it's the cheapest that can be timed.
+  until the household that lived in that home has been loaded. Each drive and stop takes its full
+  time, and no loading starts before its window.
+- The job that's up for bids fits every firm's route, whoever won the earlier ones. The bidding ends
+  only when every job is sold, and each household is then loaded once and unloaded once, by the
+  firm that won it.
+- Wagons never wait for each other forever, and routes are refused only if no timetable could
+  follow them.
+- A quote is exactly what its timetable adds in miles and fines. Miles are counted from the yard
+  through each stop and back, and the fine is $2 for each late minute. That timetable is the old
+  routes with the job's loading and then its unloading put in, at the cheapest places that can be
+  timed.
 - The winner takes the timetable that it was quoted. Its profit changes by its bid less that quote,
-  and nobody else's changes.
+  at its own rate, and nobody else's changes. The best profit takes the day.
+- The true costs that are kept for the end are each firm's own quotes.
 - Ox always bids more than a job costs it.
 
-## What's only tested
-- Counting miles and fines, which the proofs about quotes and profits rely on.
-- That stops take the right time and happen as early as they can, and that a route is refused only
-  if it's impossible. Random routes are compared with a model that acts out each minute.
-- That the job that's up for bids always fits somewhere, so that every household gets moved. The
-  game would stop with a panic if it didn't.
-- The gossip, the rivals' strength, the commands and all that's printed.
+The proofs about secrets cover the screens that `screens_keep_secrets` and `opening_keeps_secrets`
+name, so a new screen has to be added there. They don't stop you from replaying a seed whose books
+you've seen. All the proofs are about calls that return, so they don't rule out a panic from an
+overflow or an index that's out of range.
 
-Each town is checked as it's made: no home is shared, and whoever vacates one is auctioned before
-whoever moves in.
+## What's only tested
+- That the program prints those screens and no others, and opens the books only at the end.
+- That the printed figures are the proved ones. Over random games, the tests price each printed
+  route from its addresses and times, and compare it with the quote and the job list. They follow
+  the printed diary to check the rules of the day and each firm's books, and check the tie order,
+  the savings and the true costs that are shown.
+- The distance between two corners, which the proofs about times, quotes and profits rely on, and
+  the counting of empty miles.
+- That stops happen as early as they can, which the cheapest quote relies on. Random routes are
+  compared with a model that acts out each minute.
+- What the gossip makes of a bid, the rivals' strength, the commands and the map.
+
+## What's checked as it runs
+- Each town is checked as it's made: no home is shared, and whoever vacates one is auctioned before
+  whoever moves in. The proof that the next job fits relies on this. That every seed gives such a
+  town is only tested.
+- Overflows and indexes that the compiler can't prove safe would stop the game with a panic.
