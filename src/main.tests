@@ -3,10 +3,32 @@ import server/scenarios { becomes_true, run_command, start_command }
 
 fn with_game(scene: fn()) { scenarios.run(main, autostart: false, scene) }
 
+fn opened_bids(text: Str) -> List<Text> {
+  text.lines().filter(line => line.starts_with("The bids: ")).map(line => "{line}")
+}
+
+fn numbers_in(text: Str) -> List<Int> {
+  text.split_in(ascii_set_where(c => c is not '0'..='9')).filter_map(digits => digits.to_int())
+}
+
 test "a seed always gives the same town" with scenarios {
   with_game(() => {
     expect run_command("--seed 1") == run_command("--seed 1")
     expect run_command("--seed 1").stdout != run_command("--seed 2").stdout
+  })
+}
+
+test "no number that's shown during the bidding replays a random game's sealed bids"
+    with scenarios {
+  with_game(() => {
+    passes = "pass\n".repeat(12)
+    played = run_command("", input: "help\njobs\nquote 2\nroute\nmap\n" + passes).stdout
+    bidding = played.cut_text("=== MOVING DAY").0
+    expect opened_bids(bidding).size == 12
+    for number in Set.of(numbers_in(bidding)) {
+      expect opened_bids(run_command("--seed {number}", input: passes).stdout)
+        != opened_bids(bidding)
+    }
   })
 }
 
