@@ -10,6 +10,8 @@ import ./quotes { Quote, added_cost }
 import ./rivals { Margin, Rival, fattest_margin, thinnest_margin }
 
 pub type Game {
+  // The rivals' rates and margins are drawn from the seed, so it's as secret as they are.
+  pub readonly seed: u32,
   pub readonly market: Market,
   pub readonly gossip: Gossip,
   pub readonly rates: ByFirm<Rate>,
@@ -25,7 +27,7 @@ pub fn Game.new(seed: u32) -> Game {
   town = leases.draw_town(edit rng)
   rates = ByFirm { you: draw_rate(edit rng), ox: draw_rate(edit rng), swift: draw_rate(edit rng) }
   margins = town.jobs.map(_ => [draw_margin(edit rng), draw_margin(edit rng)])
-  Game { market: Market.new(town), gossip: Gossip.new(), rates, true_costs: [], margins }
+  Game { seed, market: Market.new(town), gossip: Gossip.new(), rates, true_costs: [], margins }
 }
 
 fn draw_rate(edit rng: Rng) -> Rate { rng.between(lowest_rate, highest_rate) }
@@ -68,7 +70,7 @@ fn Game.sealed_bid(self, rival: Rival) -> Bid {
 }
 
 // Whether two games agree in all that's public, and in this firm's rate. They may differ in the
-// other firms' rates, in the true costs and in the rivals' margins.
+// seed, in the other firms' rates, in the true costs and in the rivals' margins.
 pub spec fn look_alike(a: Game, b: Game, firm: Firm) -> Bool {
   identical(a.market, b.market)
     and identical(a.gossip, b.gossip)

@@ -24,7 +24,7 @@ fn place_bid(edit game: Game, bid: Bid?) -> Text {
 
 fn play(seed: u32) {
   var game = Game.new(seed), input = io.stdin()
-  io.write_stdout(screens.welcome(game, seed) + "\n" + screens.next_job(game))
+  io.write_stdout(screens.welcome(game) + "\n" + screens.next_job(game))
   while not game.is_over() {
     io.write_stdout(screens.prompt(game))
     line = input.read_line() else break

@@ -81,7 +81,7 @@ test "the rivals' bids don't depend on yours, and matching the lower one is a ti
 // This ties the program's output to the screens that are proved to keep the rivals' secrets.
 test "a whole game prints the screens that are asked for, and opens the books last" with scenarios {
   var game = Game.new(7), input = ""
-  var expected = screens.welcome(game, 7) + "\n"
+  var expected = screens.welcome(game) + "\n"
   for number in 1..=12 {
     expected += screens.next_job(game)
     for (line, answer) in [

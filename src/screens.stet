@@ -12,9 +12,9 @@ import ./timetable { timetable }
 import ./town { Job, JobNumber, job_count, minutes_per_mile, minutes_per_room, wagon_capacity }
 import ./words { address, clock, does, dollars, household, mention }
 
-pub fn welcome(game: Game, seed: u32) -> Text {
+pub fn welcome(game: Game) -> Text {
   """
-    BIDS FOR MOVING DAY (town {seed})
+    BIDS FOR MOVING DAY (town {game.seed})
 
     Every lease in town ends tomorrow. You bid against Ox and Swift for {job_count} moves,
     one at a time. The lowest sealed bid wins, and the best profit takes the day.
@@ -174,9 +174,9 @@ pub fn opening(before: Game, after: Game, sale: Sale) -> Text {
 
 // Nothing that the player is shown during the bidding depends on the rivals' secrets. A new screen
 // needs a line here.
-pub proof fn screens_keep_secrets(a: Game, b: Game, seed: u32, number: JobNumber) {
+pub proof fn screens_keep_secrets(a: Game, b: Game, number: JobNumber) {
   require look_alike(a, b, :you)
-  claim welcome(a, seed) == welcome(b, seed)
+  claim welcome(a) == welcome(b)
   claim job_list(a) == job_list(b)
   claim next_job(a) == next_job(b)
   claim job_quote(a, number) == job_quote(b, number)

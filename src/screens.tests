@@ -185,7 +185,7 @@ test "your profit moves by your bid less the cost that you were shown, and by no
   offsets: [Offset; job_count],
 ) {
   var game = Game.new(seed), profit = 0
-  expect welcome(game, seed).contains("costs you ${game.rates.you} a mile")
+  expect welcome(game).contains("costs you ${game.rates.you} a mile")
   for offset in offsets {
     before = game
     bid = max(bid_to_match(game) + offset, 0)
