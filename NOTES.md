@@ -12,7 +12,7 @@
 1. The lowest bid wins. A tie goes to the firm with the fewest jobs, and then to the one listed first.
 2. Bids are sealed: no rival sees my bid before it makes its own, and none is told my rate per mile.
    Nothing that I'm shown before the day runs is worked out from a rival's secret rate, apart from
-   its opened bids and its route.
+   its opened bids and its route. The town's number would give the rates away, so it's secret too.
 3. No wagon carries more than it holds.
 4. No wagon unloads into a home until the household that lived there has been loaded.
 5. A quoted extra cost comes with a route that achieves it. If I win, my profit changes by my bid
@@ -34,4 +34,4 @@
   rate that it guesses.
 - Firms with the same best profit share the day.
 - A line that isn't understood costs nothing. `quit` or the end of the input ends the game with exit
-  code 0, without running the day. Nothing is saved.
+  code 0, without running the day, and gives the town's number. Nothing is saved.

@@ -9,6 +9,8 @@ with its empty miles and late fines, and the best profit wins.
     tmp/main             # a random town
     tmp/main --seed 1    # the same town every time
 
+A town's number also settles the rivals' secrets, so you're told it only as the game ends.
+
 Each job comes with your extra cost, and the route that achieves it:
 
     --- Job 1 of 12 ---

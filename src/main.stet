@@ -45,7 +45,9 @@ fn play(seed: u32) {
     })
   }
 
-  if not game.is_over() { io.write_stdout("You leave before the bidding is over.\n") }
+  if not game.is_over() {
+    io.write_stdout("You leave before the bidding is over. This was town {game.seed}.\n")
+  }
 }
 
 fn main() -> u8 {

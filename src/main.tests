@@ -32,6 +32,20 @@ test "no number that's shown during the bidding replays a random game's sealed b
   })
 }
 
+// Returns the number that a game gives its town as it ends.
+fn town_number(played: Str) -> Int {
+  line = played.lines().last_where(each => each.contains("town ")) else panic("the town is named")
+  numbers_in(line)[0]
+}
+
+test "the number that a random game ends with replays it" with scenarios {
+  input = each("100\n".repeat(12), "100\nquit\n", "")
+  with_game(() => {
+    played = run_command("", input: input)
+    expect run_command("--seed {town_number(played.stdout)}", input: input) == played
+  })
+}
+
 test "a seed that isn't a number is refused" with scenarios {
   with_game(() => { expect run_command("--seed soon").exit_code == 2 })
 }
@@ -54,7 +68,7 @@ test "a mistake doesn't use up the bid, and the end of the input ends the game" 
     expect played.exit_code == 0 and played.stdout.count("Your bid for job 1?") == 5
     expect played.stdout.contains("A bid is a whole number of dollars")
     expect played.stdout.count("The bids: You passed, ") == 1
-    expect played.stdout.ends_with("You leave before the bidding is over.\n")
+    expect played.stdout.ends_with("You leave before the bidding is over. This was town 1.\n")
   })
 }
 
@@ -113,6 +127,8 @@ test "quitting ends the game without opening the books" with scenarios {
   with_game(() => {
     played = run_command("--seed 1", input: "quit\npass\n")
     expect played.exit_code == 0 and not played.stdout.contains("The bids")
-    expect played.stdout.ends_with("help)\nYou leave before the bidding is over.\n")
+    expect played.stdout.ends_with(
+      "help)\nYou leave before the bidding is over. This was town 1.\n"
+    )
   })
 }

@@ -11,7 +11,7 @@ data Event { time: Int, until: Int?, text: Text }
 
 pub fn moving_day(game: Game) -> Text {
   """
-    === MOVING DAY ===
+    === MOVING DAY (town {game.seed}) ===
     {diary(game.market.day)}
     What each job would really have cost each firm (* won it):
     {hindsight(game)}

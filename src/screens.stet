@@ -14,7 +14,7 @@ import ./words { address, clock, does, dollars, household, mention }
 
 pub fn welcome(game: Game) -> Text {
   """
-    BIDS FOR MOVING DAY (town {game.seed})
+    BIDS FOR MOVING DAY
 
     Every lease in town ends tomorrow. You bid against Ox and Swift for {job_count} moves,
     one at a time. The lowest sealed bid wins, and the best profit takes the day.
