@@ -46,6 +46,15 @@ test "the number that a random game ends with replays it" with scenarios {
   })
 }
 
+// The job list tells one town from another, and a program can try a million towns a second.
+test "there are too many random towns to find a game's number by trying them all" with scenarios {
+  with_game(() => {
+    numbers = List.filled_by(8, _ => town_number(run_command("").stdout))
+    expect Set.of(numbers).size == 8
+    expect numbers.any(number => number > 1 << 60)
+  })
+}
+
 test "a seed that isn't a number is refused" with scenarios {
   with_game(() => { expect run_command("--seed soon").exit_code == 2 })
 }
