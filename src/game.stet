@@ -11,7 +11,7 @@ import ./rivals { Margin, Rival, fattest_margin, thinnest_margin }
 
 pub type Game {
   // The rivals' rates and margins are drawn from the seed, so it's as secret as they are.
-  pub readonly seed: u32,
+  pub readonly seed: u64,
   pub readonly market: Market,
   pub readonly gossip: Gossip,
   pub readonly rates: ByFirm<Rate>,
@@ -22,7 +22,7 @@ pub type Game {
 }
   claim @true_costs.size == @market.sales.size and @margins.size == @market.day.town.jobs.size
 
-pub fn Game.new(seed: u32) -> Game {
+pub fn Game.new(seed: u64) -> Game {
   var rng = random.new(seed)
   town = leases.draw_town(edit rng)
   rates = ByFirm { you: draw_rate(edit rng), ox: draw_rate(edit rng), swift: draw_rate(edit rng) }

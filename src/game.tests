@@ -1,7 +1,7 @@
 import ./town { job_count }
 
 test "whatever you bid, each firm makes its winning bids less their quotes" (
-  seed: u32,
+  seed: u64,
   bids: [Bid?; job_count],
 ) {
   var game = Game.new(seed), margins = ByFirm { you: 0, ox: 0, swift: 0 }
@@ -33,7 +33,7 @@ test "your losing bids change what the rivals guess, and so what they ask" {
 fn wins_against(player: fn(Game) -> Bid) -> ByFirm<Int> {
   var wins = ByFirm { you: 0, ox: 0, swift: 0 }
   for seed in 0..40 {
-    var game = Game.new(u32(seed))
+    var game = Game.new(u64(seed))
     while not game.is_over() { _ = game.bid(player(game)) }
     for firm in game.leaders() { wins.of(firm) += 1 }
   }

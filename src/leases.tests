@@ -1,4 +1,4 @@
-test "a town has a full list of jobs, none of them at a yard" (seed: u32) {
+test "a town has a full list of jobs, none of them at a yard" (seed: u64) {
   var rng = random.new(seed)
   jobs = draw_town(edit rng).jobs
   expect jobs.size == 12

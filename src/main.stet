@@ -9,7 +9,7 @@ import ./screens
 
 // Bid against two rival movers for the jobs of Moving Day.
 data Options {
-  seed: u32?,  // play the town with this number, and not a random one
+  seed: u64?,  // play the town with this number, and not a random one
 }
 
 Options is cli.Cli { seed as "--seed N" }
@@ -22,7 +22,7 @@ fn place_bid(edit game: Game, bid: Bid?) -> Text {
   screens.opening(before, game, sale) + "\n" + next
 }
 
-fn play(seed: u32) {
+fn play(seed: u64) {
   var game = Game.new(seed), input = io.stdin()
   io.write_stdout(screens.welcome(game) + "\n" + screens.next_job(game))
   while not game.is_over() {
@@ -52,9 +52,10 @@ fn play(seed: u32) {
 
 fn main() -> u8 {
   options = cli.read<Options>("moving-day") catch e { return cli.report(e) }
-  play(options.seed else u32(Random.below(1_000_000))) catch e {
-    return io.report(1, "moving-day: {e}")
-  }
+
+  // With fewer seeds, a player could try them all to find this town's, and so its secrets.
+  seed = options.seed else Random.bytes(8).load_le64(0)
+  play(seed) catch e { return io.report(1, "moving-day: {e}") }
 
   0
 }

@@ -7,8 +7,8 @@ fn opened_bids(text: Str) -> List<Text> {
   text.lines().filter(line => line.starts_with("The bids: ")).map(line => "{line}")
 }
 
-fn numbers_in(text: Str) -> List<Int> {
-  text.split_in(ascii_set_where(c => c is not '0'..='9')).filter_map(digits => digits.to_int())
+fn numbers_in(text: Str) -> List<u64> {
+  text.split_in(ascii_set_where(c => c is not '0'..='9')).filter_map(digits => digits.to_u64())
 }
 
 test "a seed always gives the same town" with scenarios {
@@ -33,7 +33,7 @@ test "no number that's shown during the bidding replays a random game's sealed b
 }
 
 // Returns the number that a game gives its town as it ends.
-fn town_number(played: Str) -> Int {
+fn town_number(played: Str) -> u64 {
   line = played.lines().last_where(each => each.contains("town ")) else panic("the town is named")
   numbers_in(line)[0]
 }

@@ -55,7 +55,7 @@ fn sell_all(town: Town, winners: [Firm]) {
 }
 
 test "whoever wins each job, everyone is moved, and a profit is the bids less the quotes" (
-  seed: u32,
+  seed: u64,
   winners: [Firm; job_count],
 ) {
   var rng = random.new(seed)

@@ -36,7 +36,7 @@ fn figures(text: Str, title: Str) -> List<Int> {
   line.replace("$", "").replace(",", "").words().filter_map(word => word.to_int())
 }
 
-test "the printed books add up" (seed: u32, markups: [i8; 12]) {
+test "the printed books add up" (seed: u64, markups: [i8; 12]) {
   var game = Game.new(seed)
   for markup in markups { _ = game.bid(max(game.next_quote(:you).cost() + markup, 0)) }
   text = books(game)
@@ -108,7 +108,7 @@ fn follow_diary(text: Str, game: Game) -> List<Tally> {
 }
 
 test "the printed day keeps the rules, and each firm's books are those of its own wagon" (
-  seed: u32,
+  seed: u64,
   markups: [i8; 12],
 ) {
   var game = Game.new(seed), jobs = [0, 0, 0], fees = [0, 0, 0]
@@ -137,7 +137,7 @@ test "the printed day keeps the rules, and each firm's books are those of its ow
 }
 
 test "the true costs that are printed are each firm's own quotes, and explain its profit" (
-  seed: u32,
+  seed: u64,
   markups: [i8; 12],
 ) {
   var game = Game.new(seed), rows = List<List<Text>>(), profits = [0, 0, 0]

@@ -7,7 +7,7 @@ fn printed_miles(text: Str) -> Int {
 }
 
 test "the route that's shown with a quote is the one that you get by winning" (
-  seed: u32,
+  seed: u64,
   wins: [Bool; job_count],
 ) {
   var game = Game.new(seed)
@@ -48,7 +48,7 @@ test "a job that's sold, or waits for an unsold one, has no quote" {
 test "you're told when a rival pays for holding you up" {
   var told = 0
   for seed in 0..20 {
-    var game = Game.new(u32(seed))
+    var game = Game.new(u64(seed))
     while not game.is_over() {
       before = game
       sale = game.bid(if game.market.sales.size % 2 == 1 { 0 } else { none })
@@ -89,7 +89,7 @@ fn bid_to_match(game: Game) -> Int {
 type Offset = Int where -1 <= it <= 1  // With this, a bid just wins, ties or just loses.
 
 test "the tie order that's shown is the one that settles the tie" (
-  seed: u32,
+  seed: u64,
   offsets: [Offset; job_count],
 ) {
   var game = Game.new(seed), ranks = [(0, 1, "You"), (0, 2, "Ox"), (0, 3, "Swift")]
@@ -132,7 +132,7 @@ fn price_of(text: Str, game: Game) -> Int {
 }
 
 test "each cost on the job list is the one that its quote gives a route for" (
-  seed: u32,
+  seed: u64,
   offsets: [Offset; job_count],
   sold: JobsSold,
 ) {
@@ -181,7 +181,7 @@ test "the job list gives each job's terms, and who won it or what it would cost"
 }
 
 test "your profit moves by your bid less the cost that you were shown, and by nothing else" (
-  seed: u32,
+  seed: u64,
   offsets: [Offset; job_count],
 ) {
   var game = Game.new(seed), profit = 0
@@ -221,7 +221,7 @@ fn listed_cost(game: Game, number: Int) -> Int? {
 }
 
 test "the savings that are shown are the three largest that winning brings to the job list" (
-  seed: u32,
+  seed: u64,
 ) {
   var game = Game.new(seed)
   before = game

@@ -4,7 +4,7 @@ set -e
 
 # Passing leaves all the work to the rivals, and bidding nothing makes the longest route there is.
 for answer in pass 0 100 9223372036854775807; do
-  for seed in 0 1 2 3 4294967295; do
+  for seed in 0 1 2 3 4294967295 18446744073709551615; do
     for job in 1 2 3 4 5 6 7 8 9 10 11 12; do
       printf 'jobs\nquote %s\nquote 12\nroute\nmap\n%s\n' "$job" "$answer"
     done > in
