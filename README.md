@@ -55,8 +55,8 @@ works at a loss, while Swift gambles on jobs that make later ones cheap.
 - The true costs that are kept for the end are each firm's own quotes.
 - Ox always bids more than a job costs it.
 
-The proofs about secrets cover the screens that `screens_keep_secrets` and `opening_keeps_secrets`
-name, so a new screen has to be added there. They don't stop you from replaying a seed whose books
+The proofs about secrets cover every screen that you can ask for. One that's printed unasked has to
+be named in `screens_keep_secrets` or `opening_keeps_secrets`. They don't stop you from replaying a seed whose books
 you've seen. All the proofs are about calls that return, so they don't rule out a panic from an
 overflow or an index that's out of range.
 

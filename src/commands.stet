@@ -2,7 +2,10 @@
 import ./auction { Bid }
 import ./town { JobNumber }
 
-pub type Command = bid(Bid) | pass | jobs | quote(JobNumber) | route | map | help | quit
+pub type Command = bid(Bid) | pass | show(Screen) | quit
+
+// What the player can look at before bidding.
+pub type Screen = jobs | quote(JobNumber) | route | map | help
 
 pub table Mistake | message: Str {
   unknown         | "Type a bid in dollars, or pass. For the other commands, type help."
@@ -15,12 +18,12 @@ pub fn parse(line: [u8]) -> Command {
   text = line.utf8_lossy().lower_ascii()
   match text.words().list() {
     ["pass" | "p"] => :pass
-    ["jobs" | "j"] => :jobs
-    ["quote", number] => :quote(parse_job(number) else fail Mistake.bad_job)
+    ["jobs" | "j"] => :show(:jobs)
+    ["quote", number] => :show(:quote(parse_job(number) else fail Mistake.bad_job))
     ["quote"] => fail Mistake.bad_job
-    ["route" | "r"] => :route
-    ["map" | "m"] => :map
-    ["help" | "h" | "?"] => :help
+    ["route" | "r"] => :show(:route)
+    ["map" | "m"] => :show(:map)
+    ["help" | "h" | "?"] => :show(:help)
     ["quit"] => :quit
     ["bid", amount] => :bid(parse_bid(amount))
     [amount] if amount.bytes.any(byte => byte.is_digit()) => :bid(parse_bid(amount))

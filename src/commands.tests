@@ -11,14 +11,14 @@ test "anything else is never taken for a bid" {
 }
 
 test "a quote needs the number of a job" {
-  expect parse("quote 1") == :quote(1) and parse("Quote 12") == :quote(12)
+  expect parse("quote 1") == :show(:quote(1)) and parse("Quote 12") == :show(:quote(12))
   expect parse(each("quote", "quote 0", "quote 13", "quote Chen")) fails Mistake.bad_job
 }
 
 test "each command is read by its name or its short form" {
   expect parse(each("pass", "P")) == :pass
-  expect parse(each("jobs", "j")) == :jobs
-  expect parse(each("route", "r")) == :route
-  expect parse(each("map", "m")) == :map
-  expect parse(each("help", "h", "?")) == :help
+  expect parse(each("jobs", "j")) == :show(:jobs)
+  expect parse(each("route", "r")) == :show(:route)
+  expect parse(each("map", "m")) == :show(:map)
+  expect parse(each("help", "h", "?")) == :show(:help)
 }

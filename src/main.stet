@@ -36,11 +36,7 @@ fn play(seed: u64) {
     io.write_stdout(match command {
       :bid(amount) => place_bid(edit game, amount)
       :pass => place_bid(edit game, none)
-      :jobs => screens.job_list(game)
-      :quote(number) => screens.job_quote(game, number)
-      :route => screens.your_route(game)
-      :map => screens.map(game)
-      :help => screens.help()
+      :show(screen) => screens.show(game, screen)
       :quit => break
     })
   }

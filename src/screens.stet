@@ -1,6 +1,7 @@
 // What the player reads while the bidding goes on.
 import unicode
 import ./auction { tie_order }
+import ./commands { Screen }
 import ./costs { fine_per_minute, highest_rate, lowest_rate }
 import ./firms { Firm }
 import ./game { Game, look_alike }
@@ -23,6 +24,16 @@ pub fn welcome(game: Game) -> Text {
 
     {job_list(game)}
     """
+}
+
+pub fn show(game: Game, screen: Screen) -> Text {
+  match screen {
+    :jobs => job_list(game)
+    :quote(number) => job_quote(game, number)
+    :route => your_route(game)
+    :map => map(game)
+    :help => help()
+  }
 }
 
 pub fn help() -> Text {
@@ -172,16 +183,13 @@ pub fn opening(before: Game, after: Game, sale: Sale) -> Text {
   text
 }
 
-// Nothing that the player is shown during the bidding depends on the rivals' secrets. A new screen
-// needs a line here.
-pub proof fn screens_keep_secrets(a: Game, b: Game, number: JobNumber) {
+// Nothing that the player is shown during the bidding depends on the rivals' secrets. That covers
+// every screen that the player can ask for, but one that's printed unasked needs a line here.
+pub proof fn screens_keep_secrets(a: Game, b: Game, screen: Screen) {
   require look_alike(a, b, :you)
   claim welcome(a) == welcome(b)
-  claim job_list(a) == job_list(b)
   claim next_job(a) == next_job(b)
-  claim job_quote(a, number) == job_quote(b, number)
-  claim your_route(a) == your_route(b)
-  claim map(a) == map(b)
+  claim show(a, screen) == show(b, screen)
   claim prompt(a) == prompt(b)
 }
 
