@@ -38,6 +38,7 @@ works at a loss, while Swift gambles on jobs that make later ones cheap.
 - Nor does any screen that you see during the bidding depend on the rivals' secrets, beyond their
   opened bids and their routes. The gossip hears each job's opened bids, and learns only from those
   and the routes. A pass or a win doesn't change its guess.
+- The books are opened only when the bidding is over.
 - In every timetable, quoted or run, no wagon carries more than it holds, and none starts to unload
   until the household that lived in that home has been loaded. Each drive and stop takes its full
   time, and no loading starts before its window.
@@ -61,7 +62,7 @@ you've seen. All the proofs are about calls that return, so they don't rule out 
 overflow or an index that's out of range.
 
 ## What's only tested
-- That the program prints those screens and no others, and opens the books only at the end.
+- That the program prints those screens and no others, and gives the town's number only as it ends.
 - That the printed figures are the proved ones. Over random games, the tests price each printed
   route from its addresses and times, and compare it with the quote and the job list. They follow
   the printed diary to check the rules of the day and each firm's books, and check the tie order,

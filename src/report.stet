@@ -10,6 +10,8 @@ import ./words { address, clock, does, dollars, household }
 data Event { time: Int, until: Int?, text: Text }
 
 pub fn moving_day(game: Game) -> Text {
+  proved require game.is_over()  // This shows the rivals' secrets.
+
   """
     === MOVING DAY (town {game.seed}) ===
     {diary(game.market.day)}
