@@ -17,7 +17,7 @@ pub type Game {
   pub readonly rates: ByFirm<Rate>,
   // What each job that's been sold would have cost each firm.
   pub readonly true_costs: List<ByFirm<Int>>,
-  // For each job, the margin that each rival wants.
+  // For each job, the margin that Ox wants, and then Swift's.
   margins: List<[Margin; 2]>,
 }
   claim @true_costs.size == @market.sales.size and @margins.size == @market.day.town.jobs.size
@@ -77,10 +77,19 @@ pub spec fn look_alike(a: Game, b: Game, firm: Firm) -> Bool {
     and a.rates.of(firm) == b.rates.of(firm)
 }
 
-// A rival's bid is the same whatever the other firms' secrets are.
-pub proof fn rates_are_secret(a: Game, b: Game, rival: Rival) {
-  require not a.is_over(), look_alike(a, b, rival.firm), a.margin(rival) == b.margin(rival)
-  claim a.sealed_bid(rival) == b.sealed_bid(rival)
+// A rival's bid is the same whatever the other firms' secrets are. This names each rival's own
+// secrets itself, since a slip in `Rival.firm` or `Game.margin` could hand it someone else's.
+pub proof fn rates_are_secret(a: Game, b: Game) {
+  require not a.is_over()
+  claim if look_alike(a, b, :ox) and same_margin(a, b, 0) { a.sealed_bid(:ox) == b.sealed_bid(:ox) }
+  claim if look_alike(a, b, :swift) and same_margin(a, b, 1) {
+    a.sealed_bid(:swift) == b.sealed_bid(:swift)
+  }
+}
+
+// Whether the games have the same margin for the next job, at this place in its pair.
+spec fn same_margin(a: Game, b: Game, at: Int) -> Bool {
+  a.margins[a.market.sales.size][at] == b.margins[b.market.sales.size][at]
 }
 
 // Opens the three bids for the next job, and sells it. To pass, bid none.

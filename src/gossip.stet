@@ -35,6 +35,10 @@ pub fn Gossip.after_hearing(self, market: Market, bids: Bids, winner: Firm) -> G
     if firm == winner or bids.of(firm) is none { result.readings.of(firm) == @readings.of(firm) }
   }
 
+  claim every firm: Firm {
+    if firm == winner or bids.of(firm) is none { result.rate(firm) == @rate(firm) }
+  }
+
   var readings = copy @readings
   for firm in winner.rivals() {
     bid = bids.of(firm) else continue
