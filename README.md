@@ -51,8 +51,9 @@ works at a loss, while Swift gambles on jobs that make later ones cheap.
   through each stop and back, and the fine is $2 for each late minute. That timetable is the old
   routes with the job's loading and then its unloading put in, at the cheapest places that can be
   timed.
-- The winner takes the timetable that it was quoted. Its profit changes by its bid less that quote,
-  at its own rate, and nobody else's changes. The best profit takes the day.
+- Every firm's profit starts at $0. The winner takes the timetable that it was quoted. Its profit
+  changes by its bid less that quote, at its own rate, and nobody else's changes. The best profit
+  takes the day.
 - The true costs that are kept for the end are each firm's own quotes.
 - Ox always bids more than a job costs it.
 

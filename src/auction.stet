@@ -24,6 +24,15 @@ pub fn tie_order(jobs_won: ByFirm<Int>) -> List<Firm> {
 // Returns the winner, and its bid.
 pub fn lowest_bid(bids: Bids, jobs_won: ByFirm<Int>) -> (Firm, Bid) {
   claim bids.of(result.0) == result.1
+
+  // The winner is paid its own bid, and no bid is lower, whatever `Bids.of` may say.
+  claim match result.0 {
+    :you => bids.you == result.1
+    :ox => bids.ox == result.1
+    :swift => bids.swift == result.1
+  }
+
+  claim result.1 <= bids.ox and result.1 <= bids.swift and result.1 <= (bids.you else result.1)
   claim every other: Firm {
     if bids.of(other) is some(bid) { result.1 <= bid }
   }

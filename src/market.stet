@@ -38,6 +38,9 @@ spec fn has_won(sales: [Sale], firm: Firm, job: Job) -> Bool {
 }
 
 pub fn Market.new(town: Town) -> Market {
+  // Nobody has a head start.
+  claim every firm: Firm, rate: Rate { result.profit(firm, rate) == 0 }
+
   Market { day: Day.new(town), sales: [], holdups: ByFirm { you: 0, ox: 0, swift: 0 } }
 }
 
@@ -67,6 +70,8 @@ pub fn Market.profit(self, firm: Firm, rate: Rate) -> Int {
 
 // Quotes the job that's up for bids.
 pub fn Market.next_quote(self, firm: Firm, rate: Rate) -> Quote {
+  // It's the cheapest fit at this rate.
+  claim quote(@day, firm, rate, @unsold()[0]) == result
   claim result.cost() == added_cost(@day, result.day, firm, rate)
   claim takes_on(@day, result.day, firm, @unsold()[0])
 
