@@ -58,9 +58,9 @@ works at a loss, while Swift gambles on jobs that make later ones cheap.
 - Ox always bids more than a job costs it.
 
 The proofs about secrets cover every screen that you can ask for. One that's printed unasked has to
-be named in `screens_keep_secrets` or `opening_keeps_secrets`. They don't stop you from replaying a seed whose books
-you've seen. All the proofs are about calls that return, so they don't rule out a panic from an
-overflow or an index that's out of range.
+be named in `screens_keep_secrets` or `opening_keeps_secrets`. They don't stop you from replaying a
+seed whose books you've seen. All the proofs are about calls that return, so they don't rule out a
+panic from an overflow or an index that's out of range.
 
 ## What's only tested
 - That the program prints those screens and no others, and gives the town's number only as it ends.
@@ -68,8 +68,10 @@ overflow or an index that's out of range.
   route from its addresses and times, and compare it with the quote and the job list. They follow
   the printed diary to check the rules of the day and each firm's books, and check the tie order,
   the savings and the true costs that are shown.
-- The distance between two corners, which the proofs about times, quotes and profits rely on, and
-  the counting of empty miles.
+- The distance between two corners, and that a loading is at the old home and an unloading at the
+  new one. The proofs about times, quotes and profits rely on both.
+- The counting of empty miles, and that a wagon's limit is 8 rooms.
+- That a random town's number is one of too many to guess from its jobs.
 - That stops happen as early as they can, which the cheapest quote relies on. Random routes are
   compared with a model that acts out each minute.
 - What the gossip makes of a bid, the rivals' strength, the commands and the map.

@@ -29,4 +29,5 @@ pub fn does(firm: Firm, verb: Str) -> Text {
 
 expect address(Place { column: 9, row: 0 }) == "J1"
 expect clock(8 * 60 + 5) == "08:05"
+expect clock(24 * 60 + 22) == "24:22"
 expect dollars(-1234) == "-$1,234"
