@@ -141,3 +141,10 @@ test "quitting ends the game without opening the books" with scenarios {
     )
   })
 }
+
+test "a tie of all three firms is written as a list" with scenarios {
+  with_game(() => {
+    expect run_command("--seed 542", input: "pass\n".repeat(11) + "228\n").stdout
+      .ends_with("\nYou, Ox and Swift share the day, with $108 each.\n")
+  })
+}
