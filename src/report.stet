@@ -12,13 +12,14 @@ data Event { time: Int, until: Int?, text: Text }
 pub fn moving_day(game: Game) -> Text {
   proved require game.is_over()  // This shows the rivals' secrets.
 
+  leaders = game.leaders()
   """
     === MOVING DAY (town {game.seed}) ===
     {diary(game.market.day)}
     What each job would really have cost each firm (* won it):
     {hindsight(game)}
     {books(game)}
-    {verdict(game)}
+    {verdict(leaders, dollars(game.profit(leaders[0])))}
 
     """
 }
@@ -104,9 +105,7 @@ fn books(game: Game) -> Text {
 
 fn row(title: Str, cell: fn(Firm) -> Text) -> List<Text> { [title] + Firm.all.map(cell) }
 
-fn verdict(game: Game) -> Text {
-  leaders = game.leaders()
-  profit = dollars(game.profit(leaders[0]))
+fn verdict(leaders: [Firm], profit: Str) -> Text {
   if leaders.size == 1 {
     return "{does(leaders[0], "take")} the day, with a profit of {profit}."
   }

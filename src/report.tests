@@ -27,7 +27,21 @@ test "the diary tells the firms' day in order, with empty miles, waits and fines
 test "firms with the same profit share the day" {
   var game = Game.new(1)
   while not game.is_over() { _ = game.bid(0) }
-  expect verdict(game) == "Ox and Swift share the day, with $0 each."
+  expect moving_day(game).ends_with("\nOx and Swift share the day, with $0 each.\n")
+}
+
+test "every way that the day can end is told in plain English" {
+  endings: List<(List<Firm>, Text)> = [
+    ([:you], "You take the day, with a profit of $5."),
+    ([:ox], "Ox takes the day, with a profit of $5."),
+    ([:swift], "Swift takes the day, with a profit of $5."),
+    ([:you, :ox], "You and Ox share the day, with $5 each."),
+    ([:you, :swift], "You and Swift share the day, with $5 each."),
+    ([:ox, :swift], "Ox and Swift share the day, with $5 each."),
+    ([:you, :ox, :swift], "You, Ox and Swift share the day, with $5 each."),
+  ]
+
+  for (leaders, sentence) in endings { expect verdict(leaders, "$5") == sentence }
 }
 
 // Returns the three figures on the line that has this title.
