@@ -5,7 +5,7 @@ import ./day { Day, Visit, rooms_aboard }
 import ./firms { Firm }
 import ./game { Game }
 import ./town { minutes_per_mile }
-import ./words { address, clock, does, dollars, household }
+import ./words { address, clock, does, dollars, household, listed }
 
 data Event { time: Int, until: Int?, text: Text }
 
@@ -110,5 +110,5 @@ fn verdict(leaders: [Firm], profit: Str) -> Text {
     return "{does(leaders[0], "take")} the day, with a profit of {profit}."
   }
 
-  "{leaders.map(firm => firm.title).join(" and ")} share the day, with {profit} each."
+  "{listed(leaders.map(firm => "{firm.title}"))} share the day, with {profit} each."
 }

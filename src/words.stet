@@ -27,6 +27,12 @@ pub fn does(firm: Firm, verb: Str) -> Text {
   if firm == :you { "{firm.title} {verb}" } else { "{firm.title} {verb}s" }
 }
 
+// Joins the items as in "You, Ox and Swift".
+pub fn listed(items: [Text]) -> Text {
+  if items.size < 2 { return items.join("") }
+  "{items[..items.size - 1].join(", ")} and {items[items.size - 1]}"
+}
+
 expect address(Place { column: 9, row: 0 }) == "J1"
 expect clock(8 * 60 + 5) == "08:05"
 expect clock(24 * 60 + 22) == "24:22"
