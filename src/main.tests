@@ -113,7 +113,7 @@ test "a whole game prints the screens that are asked for, and opens the books la
       ("route", screens.your_route(game)),
       ("map", screens.map(game)),
       ("help", screens.help()),
-    ] {
+    ] + mistakes {
       input += "{line}\n"
       expected += screens.prompt(game) + answer
     }
@@ -146,5 +146,34 @@ test "a tie of all three firms is written as a list" with scenarios {
   with_game(() => {
     expect run_command("--seed 542", input: "pass\n".repeat(11) + "228\n").stdout
       .ends_with("\nYou, Ox and Swift share the day, with $108 each.\n")
+  })
+}
+
+// A line of each kind that's refused, and all that's said to it.
+const mistakes: List<(Text, Text)> = [
+  ("oops", "Type a bid in dollars, or pass. For the other commands, type help.\n"),
+  ("", "Type a bid in dollars, or pass. For the other commands, type help.\n"),
+  ("-4", "A bid is a whole number of dollars, 0 or more.\n"),
+  ("9".repeat(30), "That's more money than there is. To stay out of this one, type pass.\n"),
+  ("quote 13", "Give the number of a job on the list, as in: quote 7\n"),
+]
+
+const leaving = "You leave before the bidding is over. This was town"
+
+// Returns what's printed from the end of `earlier` until the game waits for the line after `line`.
+fn reply_in_town(seed: u64, earlier: Str, line: Str) -> Text {
+  farewell = "{leaving} {seed}.\n"
+  before = run_command("--seed {seed}", input: earlier).stdout.trim_suffix(farewell)
+  after = run_command("--seed {seed}", input: "{earlier}{line}\n").stdout.trim_suffix(farewell)
+  after.strip_prefix(before) else panic("the two games begin alike")
+}
+
+fn prompt_for(job: Int) -> Text {
+  "Your bid for job {job}? (dollars, pass, jobs, quote N, route, map, help)\n"
+}
+
+test "a mistake gets its message and the prompt, and nothing else" with scenarios {
+  with_game(() => {
+    for (line, message) in mistakes { expect reply_in_town(1, "", line) == message + prompt_for(1) }
   })
 }
