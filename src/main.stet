@@ -1,10 +1,8 @@
 // Bids for Moving Day: a lowest-bid contest among three moving firms.
 import cli
 import io
-import ./auction { Bid }
-import ./commands
 import ./game { Game }
-import ./report
+import ./replies { reply }
 import ./screens
 
 // Bid against two rival movers for the jobs of Moving Day.
@@ -14,31 +12,14 @@ data Options {
 
 Options is cli.Cli { seed as "--seed N" }
 
-// Returns what to print.
-fn place_bid(edit game: Game, bid: Bid?) -> Text {
-  before = game
-  sale = game.bid(bid)
-  next = if game.is_over() { report.moving_day(game) } else { screens.next_job(game) }
-  screens.opening(before, game, sale) + "\n" + next
-}
-
 fn play(seed: u64) {
   var game = Game.new(seed), input = io.stdin()
   io.write_stdout(screens.welcome(game) + "\n" + screens.next_job(game))
   while not game.is_over() {
     io.write_stdout(screens.prompt(game))
     line = input.read_line() else break
-    command = commands.parse(line) catch mistake {
-      io.write_stdout("{mistake.message}\n")
-      continue
-    }
-
-    io.write_stdout(match command {
-      :bid(amount) => place_bid(edit game, amount)
-      :pass => place_bid(edit game, none)
-      :show(screen) => screens.show(game, screen)
-      :quit => break
-    })
+    text = reply(edit game, line) else break
+    io.write_stdout(text)
   }
 
   if not game.is_over() {
