@@ -3,6 +3,7 @@ import cli
 import io
 import ./game { Game }
 import ./replies { reply }
+import ./report
 import ./screens
 
 // Bid against two rival movers for the jobs of Moving Day.
@@ -12,9 +13,29 @@ data Options {
 
 Options is cli.Cli { seed as "--seed N" }
 
+// All that's printed is the greeting, a prompt or a reply, which are proved to keep the rivals'
+// secrets, or else the farewell.
+claim before io.write_stdout(printed) {
+  (any screens.greeting returned text { printed == text.bytes })
+    or (any screens.prompt returned text { printed == text.bytes })
+    or (any reply returned answer { answer is some(text) and printed == text.bytes })
+    or (any report.farewell returned text { printed == text.bytes })
+}
+
+// Each reply is to the line that was just typed, and none follows the farewell, which gives the
+// town's number.
+claim before reply(_, line) {
+  last io.Reader.read_line returned some(typed) and line == typed and not report.farewell called
+}
+
+// There's no other way to print, once the options have been read.
+claim never uses Stdout except [io.write_stdout, cli.read, cli.report]
+
 fn play(seed: u64) {
+  claim never uses Log
+
   var game = Game.new(seed), input = io.stdin()
-  io.write_stdout(screens.welcome(game) + "\n" + screens.next_job(game))
+  io.write_stdout(screens.greeting(game))
   while not game.is_over() {
     io.write_stdout(screens.prompt(game))
     line = input.read_line() else break
@@ -22,9 +43,7 @@ fn play(seed: u64) {
     io.write_stdout(text)
   }
 
-  if not game.is_over() {
-    io.write_stdout("You leave before the bidding is over. This was town {game.seed}.\n")
-  }
+  if not game.is_over() { io.write_stdout(report.farewell(game)) }
 }
 
 fn main() -> u8 {

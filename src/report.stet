@@ -24,6 +24,11 @@ pub fn moving_day(game: Game) -> Text {
     """
 }
 
+// This is for a player who leaves early. The town's number gives away the rivals' secrets.
+pub fn farewell(game: Game) -> Text {
+  "You leave before the bidding is over. This was town {game.seed}.\n"
+}
+
 fn diary(day: Day) -> Text {
   events = Firm.all.flat_map(firm => events_of(day, firm)).sorted_by(event => event.time)
   lines: List<List<Text>> = events.map(event => {

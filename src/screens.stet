@@ -13,6 +13,8 @@ import ./timetable { timetable }
 import ./town { Job, JobNumber, job_count, minutes_per_mile, minutes_per_room, wagon_capacity }
 import ./words { address, clock, does, dollars, household, mention }
 
+pub fn greeting(game: Game) -> Text { welcome(game) + "\n" + next_job(game) }
+
 pub fn welcome(game: Game) -> Text {
   """
     BIDS FOR MOVING DAY
@@ -187,7 +189,7 @@ pub fn opening(before: Game, after: Game, sale: Sale) -> Text {
 // every screen that the player can ask for, but one that's printed unasked needs a line here.
 pub proof fn screens_keep_secrets(a: Game, b: Game, screen: Screen) {
   require look_alike(a, b, :you)
-  claim welcome(a) == welcome(b)
+  claim greeting(a) == greeting(b)
   claim next_job(a) == next_job(b)
   claim show(a, screen) == show(b, screen)
   claim prompt(a) == prompt(b)
