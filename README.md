@@ -25,7 +25,9 @@ Each job comes with your extra cost, and the route that achieves it:
     Tie order: You, Ox, Swift.
 
 Answer with a bid such as `120`, or `pass`. You can first look around with `jobs`, `quote 7`,
-`route` and `map`. `help` has the rules, and `quit` leaves.
+`route` and `map`. `route ox` and `route swift` show a rival's timetable for the jobs that it has
+won, and `route you` is the same as `route`. `r` is short for `route`, and capitals don't matter.
+`help` has the rules, and `quit` leaves.
 
 A tie goes to the firm with the fewest jobs, and then to the first of you, Ox and Swift. The rivals
 guess your rate per mile from your losing bids, and undercut what they think you'll ask. Ox never

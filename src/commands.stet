@@ -1,17 +1,19 @@
 // What the player can type.
 import ./auction { Bid }
+import ./firms { Firm }
 import ./town { JobNumber }
 
 pub type Command = bid(Bid) | pass | show(Screen) | quit
 
 // What the player can look at before bidding.
-pub type Screen = jobs | quote(JobNumber) | route | map | help
+pub type Screen = jobs | quote(JobNumber) | route(Firm) | map | help
 
 pub table Mistake | message: Str {
   unknown         | "Type a bid in dollars, or pass. For the other commands, type help."
   bad_bid         | "A bid is a whole number of dollars, 0 or more."
   huge_bid        | "That's more money than there is. To stay out of this one, type pass."
   bad_job         | "Give the number of a job on the list, as in: quote 7"
+  bad_firm        | "Give the name of a firm, as in: route ox"
 }
 
 pub fn parse(line: [u8]) -> Command {
@@ -21,7 +23,8 @@ pub fn parse(line: [u8]) -> Command {
     ["jobs" | "j"] => :show(:jobs)
     ["quote", number] => :show(:quote(parse_job(number) else fail Mistake.bad_job))
     ["quote"] => fail Mistake.bad_job
-    ["route" | "r"] => :show(:route)
+    ["route" | "r"] => :show(:route(:you))
+    ["route" | "r", name] => :show(:route(Firm.from_name(name) else fail Mistake.bad_firm))
     ["map" | "m"] => :show(:map)
     ["help" | "h" | "?"] => :show(:help)
     ["quit"] => :quit

@@ -15,10 +15,18 @@ test "a quote needs the number of a job" {
   expect parse(each("quote", "quote 0", "quote 13", "quote Chen")) fails Mistake.bad_job
 }
 
+test "a route may be given the name of a firm" {
+  expect parse(each("route ox", "r ox", "Route OX")) == :show(:route(:ox))
+  expect parse(each("route swift", "R SWIFT")) == :show(:route(:swift))
+  expect parse(each("route you", "r You")) == :show(:route(:you))
+  expect parse(each("route mule", "r 7", "route o", "r ox's")) fails Mistake.bad_firm
+  expect parse("route ox swift") fails Mistake.unknown
+}
+
 test "each command is read by its name or its short form" {
   expect parse(each("pass", "P")) == :pass
   expect parse(each("jobs", "j")) == :show(:jobs)
-  expect parse(each("route", "r")) == :show(:route)
+  expect parse(each("route", "r")) == :show(:route(:you))
   expect parse(each("map", "m")) == :show(:map)
   expect parse(each("help", "h", "?")) == :show(:help)
 }

@@ -1,6 +1,7 @@
 // These tests run the real main on a simulated machine.
 import server/scenarios { becomes_true, run_command, start_command }
 import ./auction { Bid }
+import ./timetable { timetable }
 
 fn with_game(scene: fn()) { scenarios.run(main, autostart: false, scene) }
 
@@ -23,7 +24,8 @@ test "no number that's shown during the bidding replays a random game's sealed b
     with scenarios {
   with_game(() => {
     passes = "pass\n".repeat(12)
-    played = run_command("", input: "help\njobs\nquote 2\nroute\nmap\n" + passes).stdout
+    played =
+      run_command("", input: "help\njobs\nquote 2\nroute\nr ox\nr swift\nmap\n" + passes).stdout
     bidding = played.cut_text("=== MOVING DAY").0
     expect opened_bids(bidding).size == 12
     for number in Set.of(numbers_in(bidding)) {
@@ -112,6 +114,9 @@ test "a whole game prints the screens that are asked for, and opens the books la
       ("jobs", screens.job_list(game)),
       ("quote {13 - number}", screens.job_quote(game, 13 - number)),
       ("route", screens.your_route(game)),
+      ("route you", screens.your_route(game)),
+      ("route ox", "Ox's route:\n" + timetable(game.market.day, :ox)),
+      ("r swift", "Swift's route:\n" + timetable(game.market.day, :swift)),
       ("map", screens.map(game)),
       ("help", screens.help()),
     ] + mistakes {
@@ -157,6 +162,7 @@ const mistakes: List<(Text, Text)> = [
   ("-4", "A bid is a whole number of dollars, 0 or more.\n"),
   ("9".repeat(30), "That's more money than there is. To stay out of this one, type pass.\n"),
   ("quote 13", "Give the number of a job on the list, as in: quote 7\n"),
+  ("route mule", "Give the name of a firm, as in: route ox\n"),
 ]
 
 const leaving = "You leave before the bidding is over. This was town"
@@ -176,5 +182,39 @@ fn prompt_for(job: Int) -> Text {
 test "a mistake gets its message and the prompt, and nothing else" with scenarios {
   with_game(() => {
     for (line, message) in mistakes { expect reply_in_town(1, "", line) == message + prompt_for(1) }
+  })
+}
+
+test "a rival that has won nothing stays in its yard" with scenarios {
+  with_game(() => {
+    expect reply_in_town(1, "", "route ox")
+      == "Ox's route:\nThe wagon stays in its yard at C2.\n" + prompt_for(1)
+    expect reply_in_town(1, "", "R SWIFT")
+      == "Swift's route:\nThe wagon stays in its yard at H2.\n" + prompt_for(1)
+    expect reply_in_town(1, "", "route you") == reply_in_town(1, "", "route")
+  })
+}
+
+test "a rival's route is shown as yours is, with no stars and no profit" with scenarios {
+  with_game(() => {
+    expect reply_in_town(18, "0\npass\npass\npass\n", "route ox") == """
+      Ox's route:
+         Miles  To  Time         Work               Aboard
+             4  A4  08:30-08:42  load 4 Dunne            3
+             2  A6  08:50-09:10  load 2 Baptiste         8
+             3  C5  09:22-09:34  unload 4 Dunne          5
+             7  I6  12:24-12:44  unload 2 Baptiste       0  waits 142 min at the door
+             7  D4  13:12-13:32  load 3 Chen             5
+             5  A6  13:52-14:12  unload 3 Chen           0
+             6  C2  14:36        home
+      {prompt_for(5)}
+      """
+  })
+}
+
+test "the help mentions the rivals' routes" with scenarios {
+  with_game(() => {
+    help = reply_in_town(1, "", "help")
+    expect help.contains("route ox") and help.contains("route swift")
   })
 }

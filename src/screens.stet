@@ -32,7 +32,8 @@ pub fn show(game: Game, screen: Screen) -> Text {
   match screen {
     :jobs => job_list(game)
     :quote(number) => job_quote(game, number)
-    :route => your_route(game)
+    :route(:you) => your_route(game)
+    :route(rival) => "{rival.title}'s route:\n" + timetable(game.market.day, rival)
     :map => map(game)
     :help => help()
   }
@@ -49,13 +50,14 @@ pub fn help() -> Text {
     after the window is ${fine_per_minute} a minute, and a firm that makes another late pays it.
     Your extra cost covers all of that, so you keep whatever you bid above it.
 
-      120      bid $120
-      pass     don't bid on this job
-      jobs     list the jobs, with who won them or what they'd cost you now
-      quote 7  show the route behind job 7's cost
-      route    show the route that you have so far
-      map      draw your route with this job, and the jobs to come
-      quit     leave the game
+      120       bid $120
+      pass      don't bid on this job
+      jobs      list the jobs, with who won them or what they'd cost you now
+      quote 7   show the route behind job 7's cost
+      route     show the route that you have so far, as does route you
+      route ox  show Ox's route so far, or Swift's with route swift
+      map       draw your route with this job, and the jobs to come
+      quit      leave the game
 
     """
 }

@@ -6,7 +6,7 @@ set -e
 for answer in pass 0 100 9223372036854775807; do
   for seed in 0 1 2 3 4294967295 18446744073709551615; do
     for job in 1 2 3 4 5 6 7 8 9 10 11 12; do
-      printf 'jobs\nquote %s\nquote 12\nroute\nmap\n%s\n' "$job" "$answer"
+      printf 'jobs\nquote %s\nquote 12\nroute\nroute ox\nroute swift\nmap\n%s\n' "$job" "$answer"
     done > in
     "$PROGRAM" --seed "$seed" < in > out
     [ "$(grep -c ' moves* [A-Za-z]* into ' out)" = 12 ]
