@@ -2,16 +2,20 @@
 import ./costs { Rate, fines, miles }
 import ./day { Day, Route, Stop, goes_on_to, is_free_for, run }
 import ./firms { Firm }
+import ./holdups { Holdup, holdups }
 import ./town { Job }
 
 // What it costs a firm to take on one more job. `day` is the timetable that achieves it.
-pub data Quote {
-  day: Day,
-  rate: Rate,
-  extra_miles: Int,
-  own_fines: Int,
-  rivals_fines: Int,  // A firm pays the fines of the wagons that it holds up.
+pub type Quote {
+  pub readonly day: Day,
+  pub readonly rate: Rate,
+  pub readonly extra_miles: Int,
+  pub readonly own_fines: Int,
+  pub readonly rivals_fines: Int,  // A firm pays the fines of the wagons that it holds up.
+  pub readonly holdups: List<Holdup>,
 }
+  // The holdups add up to exactly the charge for them.
+  claim @holdups.sum(holdup => holdup.added_fine) == @rivals_fines
 
 pub fn Quote.cost(self) -> Int { @extra_miles * @rate + @own_fines + @rivals_fines }
 
@@ -108,11 +112,13 @@ fn quote_at(day: Day, firm: Firm, rate: Rate, job: Job, load_at: Size, unload_at
 
   changed = try run(day.town, routes)
   prove adds_job(day.route(firm), changed.route(firm), job, load_at, unload_at)
+  [first, second] = firm.rivals()
   Quote {
     rate,
     extra_miles: miles(changed, firm) - miles(day, firm),
     own_fines: fines(changed, firm) - fines(day, firm),
     rivals_fines: firm.rivals().sum(rival => fines(changed, rival) - fines(day, rival)),
+    holdups: holdups(day, changed, first) + holdups(day, changed, second),
     day: changed,
   }
 }

@@ -42,6 +42,8 @@ test "a quote includes the fines of a rival that it holds up" {
   found = your_quote(day_of(town, you: "+1 -1", ox: "+2 -2"), 3)
   expect found.day.route(:you) == route_in(town, "+3 -3 +1 -1")
   expect (found.extra_miles, found.own_fines, found.rivals_fines) == (0, 0, 16)
+  expect found.holdups
+    == [Holdup { firm: :ox, job: town.jobs[1], ended: 532, ends: 540, added_fine: 16 }]
 }
 
 test "there's no quote until someone has been hired to empty the home" {

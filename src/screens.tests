@@ -240,11 +240,17 @@ test "the savings that are shown are the three largest that winning brings to th
 }
 
 test "a quote's own fines and its rivals' are shown apart" {
-  town = Town { jobs: [move(1, "E3", "H3")] }
-  day = day_of(town, "+1 -1")
-  found = Quote { day, rate: 9, extra_miles: 10, own_fines: 4, rivals_fines: 16 }
-  expect priced_route(found, town.jobs[0]).lines()[0]
-    == "Your extra cost is $110 (10 more miles at $9, $4 in fines, $16 for holding up rivals), by this route:"
+  town = Town {
+    jobs: [
+      move(1, "E1", "E6", rooms: 8),
+      move(2, "C1", "E1", due: 532),
+      move(3, "E4", "F4", due: 494),
+    ],
+  }
+
+  found = quote(day_of(town, "+1 -1", "+2 -2"), :you, 9, town.jobs[2]) else panic("this job fits")
+  expect priced_route(found, town.jobs[2]).lines()[0]
+    == "Your extra cost is $54 (2 more miles at $9, $4 in fines, $32 for holding up rivals), by this route:"
 }
 
 test "a job is described with its terms, and with the firm that empties its new home" {
