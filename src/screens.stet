@@ -5,6 +5,7 @@ import ./commands { Screen }
 import ./costs { fine_per_minute, highest_rate, lowest_rate }
 import ./firms { Firm }
 import ./game { Game, look_alike }
+import ./holdups { Holdup }
 import ./market { Market, Sale }
 import ./quotes { Quote, quote }
 import ./rivals { savings }
@@ -167,6 +168,12 @@ fn priced_route(found: Quote, job: Job) -> Text {
 
   "Your extra cost is {dollars(found.cost())} ({parts.join(", ")}), by this route:\n"
     + timetable(found.day, :you, job)
+    + found.holdups.map(holdup_line).join("")
+}
+
+fn holdup_line(holdup: Holdup) -> Text {
+  "It holds up {holdup.firm.title}: job {holdup.job.number} ends at {clock(holdup.ends)}"
+    + " instead of {clock(holdup.ended)}, adding {dollars(holdup.added_fine)} in fines.\n"
 }
 
 // Opens the bids. `before` is the game as it was when they were made.

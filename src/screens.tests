@@ -131,6 +131,12 @@ fn price_of(text: Str, game: Game) -> Int {
   price
 }
 
+// Reads a printed quote's charge for holding up rivals.
+fn charge_for_holdups(shown: Str) -> Int {
+  (parts, rest) = after(shown, " more miles at ").cut_text(" for holding up rivals")
+  if rest is none { 0 } else { number_in(parts.words().last() else "") }
+}
+
 test "each cost on the job list is the one that its quote gives a route for" (
   seed: u64,
   offsets: [Offset; job_count],
@@ -149,8 +155,7 @@ test "each cost on the job list is the one that its quote gives a route for" (
 
     cost = number_in(after(shown, "Your extra cost is "))
     expect number_in(after(listed[job.number], "would cost you ")) == cost
-    (parts, rest) = after(shown, " more miles at ").cut_text(" for holding up rivals")
-    holdups = if rest is none { 0 } else { number_in(parts.words().last() else "") }
+    holdups = charge_for_holdups(shown)
     expect price_of(shown, game) - price_of(your_route(game), game) + holdups == cost
     expect shown.lines().filter(line => line.starts_with("*")).map(line => line.words().list()[2])
       == [address(job.from), address(job.to)]
@@ -262,4 +267,130 @@ test "a job is described with its terms, and with the firm that empties its new 
     Abbott must leave H6 first (job 1, won by Swift).
 
     """)
+}
+
+// Returns the game after a bid of $0 and these passes.
+fn after_passes(seed: u64, passes: Int) -> Game {
+  var game = Game.new(seed)
+  _ = game.bid(0)
+  for _ in 0..passes { _ = game.bid(none) }
+  game
+}
+
+// Returns the holdup lines of a printed quote, which have to come straight after its timetable.
+fn holdup_lines(shown: Str) -> List<Text> {
+  lines = shown.lines().map(line => "{line}")
+  home = lines.find_where(line => line.ends_with(" home")) else panic("there's a timetable")
+  found = lines.filter(line => line.starts_with("It holds up"))
+  expect lines[home + 1..].first_items(found.size) == found
+  found
+}
+
+test "a quote names each rival's job whose fine it raises" {
+  cases: List<(u64, Int, Int, List<Text>)> = [
+    // Ox's job 2 is delayed too, but is still on time.
+    (18, 3, 182, ["It holds up Ox: job 3 ends at 14:34 instead of 14:12, adding $38 in fines."]),
+    (
+      47,
+      5,
+      136,
+      [
+        "It holds up Ox: job 6 ends at 14:28 instead of 14:22, adding $12 in fines.",
+        "It holds up Ox: job 4 ends at 15:08 instead of 15:02, adding $12 in fines.",
+        "It holds up Swift: job 5 ends at 14:52 instead of 14:46, adding $12 in fines.",
+      ],
+    ),
+    (
+      132,
+      3,
+      250,
+      [
+        "It holds up Swift: job 2 ends at 13:30 instead of 11:58, adding $120 in fines.",
+        "It holds up Swift: job 4 ends at 14:50 instead of 13:18, adding $10 in fines.",
+      ],
+    ),
+  ]
+
+  for (seed, passes, cost, lines) in cases {
+    game = after_passes(seed, passes)
+    for shown in [next_job(game), job_quote(game, passes + 2)] {
+      expect shown.contains("Your extra cost is ${cost} (") and holdup_lines(shown) == lines
+    }
+  }
+}
+
+test "a quote that supposes a win compares its holdups with the day after that win" {
+  shown = job_quote(after_passes(132, 3), 12)
+  (now, some(supposed)) =
+    shown.cut_text("Suppose that you win job 5 first.\n") else panic("the saving is shown")
+  expect now.contains("Your extra cost is $192 (") and holdup_lines(now).is_empty()
+  expect supposed.starts_with("Your extra cost is $184 (")
+  expect holdup_lines(supposed) == [
+    "It holds up Swift: job 2 ends at 13:34 instead of 13:30, adding $8 in fines.",
+    "It holds up Swift: job 4 ends at 14:54 instead of 14:50, adding $8 in fines.",
+  ]
+}
+
+// Reads each job's number and the end of its unloading from a rival's printed route.
+fn unloadings(game: Game, rival: Firm) -> List<(Int, Text)> {
+  show(game, :route(rival)).lines().filter_map(line => match line.words().list() {
+    [_, _, time, "unload", number, ..] => some((number_in(number), "{time[6..]}"))
+    else => none
+  })
+}
+
+// Works out the holdup lines as a player would, from the rivals' routes before and after a win.
+fn holdups_between(before: Game, after: Game) -> List<Text> {
+  var lines = List<Text>()
+  for rival in [Firm.ox, Firm.swift] {
+    for at, (number, ends) in unloadings(after, rival) {
+      ended = unloadings(before, rival)[at].1
+      due = after.market.day.town.jobs[number - 1].due
+      added = 2 * (minutes_in(ends) - max(minutes_in(ended), due))
+      if added <= 0 { continue }
+      lines.push(
+        "It holds up {rival.title}: job {number} ends at {ends} instead of {ended}, adding {dollars(added)} in fines."
+      )
+    }
+  }
+
+  lines
+}
+
+// Checks the holdup lines of each job as it's auctioned, and of the last job's quotes. Returns how
+// many were checked against the rivals' routes.
+fn check_holdups(seed: u64, wins: [Bool]) -> Int {
+  var game = Game.new(seed), checked = 0
+  for should_win in wins {
+    last_quotes = job_quote(game, job_count).split_text("Suppose").map(part => "{part}")
+    for shown in [next_job(game)] + last_quotes {
+      if shown.contains("There's no quote") { continue }
+      added = holdup_lines(shown).map(line => number_in(after(line, "adding ")))
+      expect added.all(fine => fine > 0) and added.sum() == charge_for_holdups(shown)
+    }
+
+    var won = copy game
+    if won.bid(0).winner == :you {
+      lines = holdups_between(game, won)
+      expect holdup_lines(next_job(game)) == lines
+      checked += lines.size
+    }
+
+    _ = game.bid(if should_win { 0 } else { none })
+  }
+
+  checked
+}
+
+test "the holdup lines add up to the charge, and agree with the rivals' routes" (
+  seed: u64,
+  wins: [Bool; job_count],
+) {
+  _ = check_holdups(seed, wins)
+}
+
+// Few random games have a holdup, so this makes sure that some are checked.
+test "the holdup lines are right in the first towns" {
+  wins = List.filled_by(job_count, at => at % 3 == 0)
+  expect List.filled_by(60, seed => check_holdups(u64(seed), wins)).sum() >= 10
 }
