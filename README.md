@@ -24,6 +24,11 @@ Each job comes with your extra cost, and the route that achieves it:
     Gossip says it would cost Ox about $180 and Swift about $180.
     Tie order: You, Ox, Swift.
 
+If that route makes a rival late, or later, you pay the fines that it adds. A line after the
+timetable names each such job:
+
+    It holds up Ox: job 3 ends at 14:34 instead of 14:12, adding $38 in fines.
+
 Answer with a bid such as `120`, or `pass`. You can first look around with `jobs`, `quote 7`,
 `route` and `map`. `route ox` and `route swift` show a rival's timetable for the jobs that it has
 won, and `route you` is the same as `route`. `r` is short for `route`, and capitals don't matter.
@@ -37,9 +42,13 @@ works at a loss, while Swift gambles on jobs that make later ones cheap.
 - The lowest bid wins, with ties settled as above, by the number of jobs that each firm has won.
 - The rivals' bids don't depend on the bid that you make for the same job, or on another firm's
   secret rate or margin, beyond what its earlier bids and its route have given away.
-- Nor does any screen that you see during the bidding depend on the rivals' secrets, beyond their
-  opened bids and their routes. The gossip hears each job's opened bids, and learns only from those
-  and the routes. A pass or a win doesn't change its guess.
+- Nor do the greeting, the prompts or the reply to any line that leaves the bidding going depend on
+  the rivals' secrets or the town's number, beyond their opened bids and their routes. The gossip
+  hears each job's opened bids, and learns only from those and the routes. A pass or a win doesn't
+  change its guess.
+- A game prints nothing but its greeting, prompts, replies and the farewell that gives the town's
+  number. No line is answered after the farewell.
+- Only a line that's read as a bid or a pass changes the game, and it sells one job.
 - The books are opened only when the bidding is over.
 - In every timetable, quoted or run, no wagon carries more than it holds, and none starts to unload
   until the household that lived in that home has been loaded. Each drive and stop takes its full
@@ -53,23 +62,27 @@ works at a loss, while Swift gambles on jobs that make later ones cheap.
   through each stop and back, and the fine is $2 for each late minute. That timetable is the old
   routes with the job's loading and then its unloading put in, at the cheapest places that can be
   timed.
+- A quote's holdups add up to exactly its charge for holding up rivals.
 - Every firm's profit starts at $0. The winner takes the timetable that it was quoted. Its profit
   changes by its bid less that quote, at its own rate, and nobody else's changes. The best profit
   takes the day.
 - The true costs that are kept for the end are each firm's own quotes.
 - Ox always bids more than a job costs it.
 
-The proofs about secrets cover every screen that you can ask for. One that's printed unasked has to
-be named in `screens_keep_secrets` or `opening_keeps_secrets`. They don't stop you from replaying a
-seed whose books you've seen. All the proofs are about calls that return, so they don't rule out a
-panic from an overflow or an index that's out of range.
+The proofs about secrets cover any command or mistake that's added later. They don't stop you from
+replaying a seed whose books you've seen. All the proofs are about calls that return, so they don't
+rule out a panic from an overflow or an index that's out of range.
 
 ## What's only tested
-- That the program prints those screens and no others, and gives the town's number only as it ends.
+- That the greeting, the prompts and the replies are each printed once, in order, and for the game
+  that you're playing, and that a whole game puts nothing on standard error.
 - That the printed figures are the proved ones. Over random games, the tests price each printed
   route from its addresses and times, and compare it with the quote and the job list. They follow
   the printed diary to check the rules of the day and each firm's books, and check the tie order,
   the savings and the true costs that are shown.
+- That each holdup is printed, with the right firm, job and times, and that no quote lowers a rival's
+  fine. The tests add up the printed lines, and compare them with the rivals' printed routes before
+  and after a win.
 - The distance between two corners, and that a loading is at the old home and an unloading at the
   new one. The proofs about times, quotes and profits rely on both.
 - The counting of empty miles, and that a wagon's limit is 8 rooms.
