@@ -48,7 +48,7 @@ works at a loss, while Swift gambles on jobs that make later ones cheap.
   change its guess.
 - A game prints nothing but its greeting, prompts, replies and the farewell that gives the town's
   number. No line is answered after the farewell.
-- Only a line that's read as a bid or a pass changes the game, and it sells one job.
+- Answering a line changes the game only if it's read as a bid or a pass, and then one job is sold.
 - The books are opened only when the bidding is over.
 - In every timetable, quoted or run, no wagon carries more than it holds, and none starts to unload
   until the household that lived in that home has been loaded. Each drive and stop takes its full
@@ -75,7 +75,7 @@ rule out a panic from an overflow or an index that's out of range.
 
 ## What's only tested
 - That the greeting, the prompts and the replies are each printed once, in order, and for the game
-  that you're playing, and that a whole game puts nothing on standard error.
+  that you're playing.
 - That the printed figures are the proved ones. Over random games, the tests price each printed
   route from its addresses and times, and compare it with the quote and the job list. They follow
   the printed diary to check the rules of the day and each firm's books, and check the tie order,
