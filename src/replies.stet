@@ -51,6 +51,8 @@ pub fn replies_keep_secrets(take a: Game, take b: Game, line: [u8]) -> ProofOnly
   first = reply(edit a, line)
   second = reply(edit b, line)
   spec goes_on = not a.is_over() and look_alike(a, b, :you)
+
+  // A screen is covered by its own proof.
   prove if typed(line) is some(:show(_)) { first == second } by {
     if typed(line) is some(:show(screen)) { screens.screens_keep_secrets(old a, old b, screen) }
   }

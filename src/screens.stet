@@ -194,8 +194,8 @@ pub fn opening(before: Game, after: Game, sale: Sale) -> Text {
   text
 }
 
-// Nothing that the player is shown during the bidding depends on the rivals' secrets. That covers
-// every screen that the player can ask for, but one that's printed unasked needs a line here.
+// Nothing that the player is shown during the bidding depends on the rivals' secrets. main.stet
+// claims that the greeting and the prompt are all that's printed outside a reply or the farewell.
 pub proof fn screens_keep_secrets(a: Game, b: Game, screen: Screen) {
   require look_alike(a, b, :you)
   claim greeting(a) == greeting(b)

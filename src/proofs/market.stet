@@ -9,7 +9,6 @@ proof fn moves_one_more(market: Market, planned: Day, sale: Sale) {
     work_on(planned.route(firm), job)
       == if has_won(market.sales + [sale], firm, job) { [:load, :unload] } else { [] }
   } by {
-    prove not has_won(market.sales, firm, sale.job)
     if firm == sale.winner {
       adds_work(market.day.route(firm), planned.route(firm), sale.job, job)
     }
@@ -66,14 +65,7 @@ spec fn rooms_on(route: [Stop]) -> Int { route.sum(stop => stop.rooms_added()) }
 proof fn adds_no_rooms(before: [Stop], after: [Stop], job: Job, load_at: Int, unload_at: Int) {
   require adds_job(before, after, job, load_at, unload_at)
   claim rooms_on(after) == rooms_on(before)
-
-  spec first = before[..load_at]
-  spec between = before[load_at..unload_at]
-  spec load = Stop { work: :load, job }
-  rooms_join(first + [load], between)
 }
-
-proof fn rooms_join(a: [Stop], b: [Stop]) { claim rooms_on(a + b) == rooms_on(a) + rooms_on(b) }
 
 proof fn rooms_by_route(day: Day, firm: Firm) {
   claim rooms_after(day.trips.of(firm)) == rooms_on(day.route(firm))
