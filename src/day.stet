@@ -13,20 +13,30 @@ pub type Route = List<Stop>
 // A stop with its times. `miles` is the drive that leads to it.
 pub data Visit { stop: Stop, miles: Int, arrives: Int, starts: Int, ends: Int }
 
+// The time by which a household has left its old home.
+pub data Departure { job: Job, time: Int }
+
 // A timetable that the wagons can really follow. Quotes are priced from one, and the last one is
 // the day that's run.
-pub type Day { pub readonly town: Town, pub readonly trips: ByFirm<List<Visit>> }
+pub type Day {
+  pub readonly town: Town,
+  pub readonly trips: ByFirm<List<Visit>>,
+  // The day that prices an offer supposes that one household leaves with no wagon's help.
+  pub readonly supposed: Departure?,
+}
   // No wagon carries more than it holds.
   claim every firm: Firm { stays_within_capacity(@trips.of(firm)) }
   // A wagon drives to one stop at a time, so its visits happen in the order in which they're
   // listed. Each takes its full time, and no loading starts before its window opens.
   claim every firm: Firm { keeps_time(firm, @trips.of(firm)) }
-  // No wagon starts to unload until everyone who lived in that home has been loaded.
+  // No wagon starts to unload until everyone who lived in that home has been loaded, or is supposed
+  // to have left.
   claim every firm: Firm {
     every visit in @trips.of(firm) {
       every tenant in @town.jobs {
         if visit.stop.work == :unload and tenant.from == visit.stop.job.to {
           is_loaded_by(@trips, tenant, visit.starts)
+            or (@supposed is some(left) and left.job == tenant and left.time <= visit.starts)
         }
       }
     }
@@ -70,7 +80,9 @@ pub fn Stop.rooms_added(self) -> Int {
 }
 
 // Returns the day on which nobody has any work.
-pub fn Day.new(town: Town) -> Day { Day { town, trips: ByFirm { you: [], ox: [], swift: [] } } }
+pub fn Day.new(town: Town, supposed: Departure? = none) -> Day {
+  Day { town, trips: ByFirm { you: [], ox: [], swift: [] }, supposed }
+}
 
 pub fn Day.route(self, firm: Firm) -> Route { @trips.of(firm).map(visit => visit.stop) }
 
@@ -80,19 +92,19 @@ pub fn Day.routes(self) -> ByFirm<Route> {
 
 // Makes each stop as early as it can be made. Returns none if a wagon would be overloaded, or would
 // wait forever for a home to be emptied.
-pub fn run(town: Town, routes: ByFirm<Route>) -> Day? {
+pub fn run(town: Town, routes: ByFirm<Route>, supposed: Departure? = none) -> Day? {
   claim if result is some(day) {
-    day.town == town and every firm: Firm { day.route(firm) == routes.of(firm) }
+    is_set_in(day, town, supposed) and every firm: Firm { day.route(firm) == routes.of(firm) }
   }
 
   // Routes are refused only if no timetable at all could follow them.
   claim every possible: Day {
-    if possible.town == town and possible.routes() == routes { result is not none }
+    if is_set_in(possible, town, supposed) and possible.routes() == routes { result is not none }
   }
 
   // A wagon that ends its route empty can go on to any job whose new home gets emptied.
   claim every earlier: Day, firm: Firm, job: Job {
-    if earlier.town == town
+    if is_set_in(earlier, town, supposed)
         and is_free_for(earlier, firm, job)
         and goes_on_to(earlier, routes, firm, job) {
       result is not none
@@ -102,19 +114,21 @@ pub fn run(town: Town, routes: ByFirm<Route>) -> Day? {
   // It never goes on waiting.
   claim terminates
 
-  var day = Day.new(town)
+  var day = Day.new(town, supposed)
   while day.advance(routes) {
     decreases stops_left(day, routes)
   }
 
   prove every possible: Day {
-    if possible.town == town and follows(possible, routes) { is_as_far_along(day, possible) }
+    if is_set_in(possible, town, supposed) and follows(possible, routes) {
+      is_as_far_along(day, possible)
+    }
   } by {
     gets_as_far(day, possible, routes)
   }
 
   prove every earlier: Day, firm: Firm, job: Job {
-    if earlier.town == town
+    if is_set_in(earlier, town, supposed)
         and is_free_for(earlier, firm, job)
         and goes_on_to(earlier, routes, firm, job) {
       stops_left(day, routes) == 0
@@ -127,16 +141,39 @@ pub fn run(town: Town, routes: ByFirm<Route>) -> Day? {
   day
 }
 
+// Supposes that the job's stops are gone, and that its old home is still emptied at the same time.
+pub fn Day.without(self, job: Job) -> Day {
+  claim result.town == @town
+  claim every firm: Firm {
+    result.route(firm) == @route(firm).filter(stop => stop.job != job)
+  }
+
+  claim result.supposed is some(left) and left.job == job and any firm: Firm {
+    any visit in @trips.of(firm) {
+      visit.stop == Stop { work: :load, job } and visit.ends == left.time
+    }
+  }
+
+  time = @loaded_at(job) else panic("the job is on a route")
+  var routes = @routes()
+  for firm in Firm.all { routes.of(firm).retain(stop => stop.job != job) }
+  run(@town, routes, Departure { job, time }) else panic("leaving out a job blocks no wagon")
+}
+
+pub spec fn is_set_in(day: Day, town: Town, supposed: Departure?) -> Bool {
+  day.town == town and day.supposed == supposed
+}
+
 pub spec fn is_free_for(day: Day, firm: Firm, job: Job) -> Bool {
-  rooms_after(day.trips.of(firm)) == 0 and gets_emptied(day, job.to)
+  day.supposed is none and rooms_after(day.trips.of(firm)) == 0 and gets_emptied(day, job.to)
 }
 
 pub spec fn rooms_after(trip: [Visit]) -> Int { trip.sum(visit => visit.stop.rooms_added()) }
 
-// Whether some wagon loads everyone who lives in this home.
+// Whether some wagon loads everyone who lives in this home, unless they're supposed to leave.
 pub spec fn gets_emptied(day: Day, home: Place) -> Bool {
   every tenant in day.town.jobs {
-    if tenant.from == home { gets_loaded(day, tenant) }
+    if tenant.from == home { gets_loaded(day, tenant) or day.supposed?.job == tenant }
   }
 }
 
@@ -157,7 +194,7 @@ pub spec fn goes_on_to(day: Day, routes: ByFirm<Route>, firm: Firm, job: Job) ->
 // Takes one wagon to the next stop on its route. Returns false if none of them can go on.
 fn Day.advance(edit self, routes: ByFirm<Route>) -> Bool {
   proved require follows(self, routes)
-  claim @town == old @town and follows(self, routes)
+  claim is_set_in(self, old @town, old @supposed) and follows(self, routes)
   claim if result { stops_left(self, routes) < stops_left(old self, routes) }
   claim if not result { is_stuck(self, routes) }
 
@@ -180,7 +217,7 @@ spec fn follows(day: Day, routes: ByFirm<Route>) -> Bool {
 fn Day.add_visit(edit self, firm: Firm, stop: Stop) -> Bool {
   claim result == can_make(old self, firm, stop)
   claim if not result { self == old self }
-  claim @town == old @town
+  claim is_set_in(self, old @town, old @supposed)
   claim every other: Firm {
     if other != firm { @trips.of(other) == (old @trips).of(other) }
   }
@@ -207,6 +244,7 @@ fn Day.add_visit(edit self, firm: Firm, stop: Stop) -> Bool {
 fn Day.earliest_start(self, stop: Stop) -> Int? {
   if stop.work == :load { return stop.job.ready }
   tenant = @town.tenant(stop.job.to) else return day_starts
+  if @supposed is some(left) and left.job == tenant { return left.time }
   @loaded_at(tenant)
 }
 

@@ -36,9 +36,11 @@ test "two wagons can't each wait for the other" {
 data ModelWagon { place: Place, busy_until: Int = 480, rooms: Int = 0, ends: List<Int> = [] }
 
 // Acts out the day a minute at a time, and returns when each firm finishes each of its stops.
-fn act_out(town: Town, routes: ByFirm<Route>) -> List<List<Int>>? {
+// `emptied` has any home that's emptied with no wagon's help, and when.
+fn act_out(town: Town, routes: ByFirm<Route>, emptied: (Place, Int)? = none) -> List<List<Int>>? {
   var wagons = Firm.all.map(firm => ModelWagon { place: firm.yard })
   var occupied_until = Map.of(town.jobs, job => (job.from, 9999))
+  if emptied is some((home, time)) { occupied_until[home] = time }
   for now in 480..3500 {
     for firm in Firm.all {
       edit wagon = wagons[Int(firm)]
@@ -75,6 +77,17 @@ fn act_out(town: Town, routes: ByFirm<Route>) -> List<List<Int>>? {
   wagons.map(wagon => wagon.ends)
 }
 
+fn ends_in(day: Day) -> List<List<Int>> {
+  Firm.all.map(firm => day.trips.of(firm).map(visit => visit.ends))
+}
+
+fn add_anywhere(edit routes: ByFirm<Route>, job: Job, edit rng: random.Rng) {
+  edit route = routes.of(Firm.all[rng.below(3)])
+  load_at = rng.below(route.size + 1)
+  route.insert(rng.between(load_at, min(load_at + 1, route.size)), Stop { work: :unload, job })
+  route.insert(load_at, Stop { work: :load, job })
+}
+
 test "random routes run just as they do when they're acted out" {
   var driven = 0
   for seed in 0..200 {
@@ -82,14 +95,8 @@ test "random routes run just as they do when they're acted out" {
     town = leases.draw_town(edit rng)
     var routes = routes_in(town)
     for job in town.jobs {
-      edit route = routes.of(Firm.all[rng.below(3)])
-      load_at = rng.below(route.size + 1)
-      route.insert(rng.between(load_at, min(load_at + 1, route.size)), Stop { work: :unload, job })
-      route.insert(load_at, Stop { work: :load, job })
-      ends = run(town, routes).map(day => {
-        Firm.all.map(firm => day.trips.of(firm).map(visit => visit.ends))
-      })
-
+      add_anywhere(edit routes, job, edit rng)
+      ends = run(town, routes).map(ends_in)
       if ends is none or job.number % 4 == 0 { expect ends == act_out(town, routes) }
       if ends is none { break }
       driven += 1
@@ -97,4 +104,41 @@ test "random routes run just as they do when they're acted out" {
   }
 
   expect driven > 800
+}
+
+test "without a job, its old home is still emptied at the time that was planned" {
+  town = Town { jobs: [move(1, "E4", "A1", rooms: 2, ready: 600), move(2, "E3", "E4")] }
+  day = day_of(town, "+1 -1 +2 -2")
+  expect day.trips.you[0].ends == 608
+  supposed = day.without(town.jobs[0])
+  expect supposed.routes() == routes_in(town, "+2 -2")
+  expect supposed.trips.you.map(times) == [(488, 488, 492), (496, 608, 612)]
+}
+
+test "a random day without one of its jobs runs as it's acted out, and no stop is later" {
+  var checked = 0
+  for seed in 0..60 {
+    var rng = random.new(seed)
+    town = leases.draw_town(edit rng)
+    var day = Day.new(town)
+    for job in town.jobs {
+      var routes = day.routes()
+      add_anywhere(edit routes, job, edit rng)
+      day = run(town, routes) else continue
+    }
+
+    visits = day.trips.you + day.trips.ox + day.trips.swift
+    for loading in visits.filter(visit => visit.stop.work == :load) {
+      job = loading.stop.job
+      [you, ox, swift] = Firm.all.map(firm => day.route(firm).filter(stop => stop.job != job))
+        else panic("there are three firms")
+      ends = ends_in(day.without(job))
+      expect ends == act_out(town, ByFirm { you, ox, swift }, (job.from, loading.ends))
+      planned = visits.filter(visit => visit.stop.job != job)
+      for at, time in ends[0] + ends[1] + ends[2] { expect time <= planned[at].ends }
+      checked += 1
+    }
+  }
+
+  expect checked > 300
 }

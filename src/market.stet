@@ -16,6 +16,8 @@ pub type Market {
   // What each firm is owed for being held up, less what it owes for holding up the others.
   pub readonly holdups: ByFirm<Int>,
 }
+  // The day that will be run supposes nothing, so every home is really emptied in time.
+  claim @day.supposed is none
   // Whatever one firm is paid for a holdup, another pays.
   claim @holdups.you + @holdups.ox + @holdups.swift == 0
   // The jobs are sold once each, in the order in which they're listed.

@@ -1,6 +1,6 @@
 // Prices a job by fitting it into a wagon's route.
 import ./costs { Rate, fines, miles }
-import ./day { Day, Route, Stop, goes_on_to, is_free_for, run }
+import ./day { Day, Route, Stop, goes_on_to, is_free_for, is_set_in, run }
 import ./firms { Firm }
 import ./holdups { Holdup, holdups }
 import ./town { Job }
@@ -14,6 +14,8 @@ pub type Quote {
   pub readonly rivals_fines: Int,  // A firm pays the fines of the wagons that it holds up.
   pub readonly holdups: List<Holdup>,
 }
+  // Its timetable supposes nothing, so every home is really emptied before it's moved into.
+  claim @day.supposed is none
   // The holdups add up to exactly the charge for them.
   claim @holdups.sum(holdup => holdup.added_fine) == @rivals_fines
 
@@ -135,7 +137,7 @@ pub spec fn added_cost(before: Day, after: Day, firm: Firm, rate: Int) -> Int {
 pub spec fn all_fines(day: Day) -> Int { fines(day, :you) + fines(day, :ox) + fines(day, :swift) }
 
 pub spec fn takes_on(before: Day, after: Day, firm: Firm, job: Job) -> Bool {
-  after.town == before.town
+  is_set_in(after, before.town, none)
     and (every other: Firm {
       if other != firm { after.route(other) == before.route(other) }
     })

@@ -27,7 +27,8 @@ spec fn is_as_far_along(day: Day, other: Day) -> Bool {
 
 // Wagons that can't go on have got at least as far as any timetable could take them.
 proof fn gets_as_far(stuck: Day, possible: Day, routes: ByFirm<Route>) {
-  require stuck.town == possible.town, follows(stuck, routes), follows(possible, routes)
+  require is_set_in(stuck, possible.town, possible.supposed)
+  require follows(stuck, routes), follows(possible, routes)
   require is_stuck(stuck, routes)
   claim is_as_far_along(stuck, possible)
 
@@ -41,7 +42,8 @@ proof fn gets_as_far(stuck: Day, possible: Day, routes: ByFirm<Route>) {
 // All that a visit waits for starts earlier in the possible timetable, so by induction on the time
 // it has been done, and the wagon can't be stuck just before this visit.
 proof fn makes_visit(stuck: Day, possible: Day, routes: ByFirm<Route>, firm: Firm, at: Int) {
-  require stuck.town == possible.town, follows(stuck, routes), follows(possible, routes)
+  require is_set_in(stuck, possible.town, possible.supposed)
+  require follows(stuck, routes), follows(possible, routes)
   require is_stuck(stuck, routes), 0 <= at < possible.trips.of(firm).size
   claim at < stuck.trips.of(firm).size
   decreases possible.trips.of(firm)[at].starts
@@ -70,7 +72,7 @@ proof fn makes_visit(stuck: Day, possible: Day, routes: ByFirm<Route>, firm: Fir
 
 // The wagons get through all their earlier stops. That leaves room for the job, and its home empty.
 proof fn finishes_last_job(stuck: Day, earlier: Day, routes: ByFirm<Route>, firm: Firm, job: Job) {
-  require stuck.town == earlier.town, follows(stuck, routes), is_stuck(stuck, routes)
+  require is_set_in(stuck, earlier.town, none), follows(stuck, routes), is_stuck(stuck, routes)
   require is_free_for(earlier, firm, job), goes_on_to(earlier, routes, firm, job)
   claim stops_left(stuck, routes) == 0
 
