@@ -21,7 +21,8 @@ pub fn holdups(before: Day, after: Day, firm: Firm) -> List<Holdup> {
     invariant found.sum(holdup => holdup.added_fine)
       == (trip[..at].sum(minutes_late) - planned[..at].sum(minutes_late)) * fine_per_minute
 
-    // More stops never make a wagon earlier, so a fine that changes has been raised.
+    // More stops never make a wagon earlier, so a fine that changes has been raised. The exception
+    // is a rival's quote for an offer, whose holdups aren't shown.
     added_fine = (minutes_late(visit) - minutes_late(planned[at])) * fine_per_minute
     if added_fine == 0 { continue }
     found.push(Holdup {
