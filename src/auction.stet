@@ -3,8 +3,10 @@ import ./firms { ByFirm, Firm }
 
 pub type Bid = Int where it >= 0  // This is in whole dollars.
 
-// The player may pass, but the computer firms always bid, so every job is sold.
-pub data Bids { you: Bid?, ox: Bid, swift: Bid }
+// A firm that passes has none. The computer firms always bid at a job's first sale, and the player
+// always bids in an offer, so somebody wins.
+pub data Bids { you: Bid?, ox: Bid?, swift: Bid? }
+  where you is not none or ox is not none or swift is not none
 
 pub table Bids.of(self, firm: Firm) -> Bid? {
   _ | :you   => @you
@@ -32,7 +34,7 @@ pub fn lowest_bid(bids: Bids, jobs_won: ByFirm<Int>) -> (Firm, Bid) {
     :swift => bids.swift == result.1
   }
 
-  claim result.1 <= bids.ox and result.1 <= bids.swift and result.1 <= (bids.you else result.1)
+  claim every bid in [bids.you, bids.ox, bids.swift] { result.1 <= (bid else result.1) }
   claim every other: Firm {
     if bids.of(other) is some(bid) { result.1 <= bid }
   }
@@ -41,7 +43,7 @@ pub fn lowest_bid(bids: Bids, jobs_won: ByFirm<Int>) -> (Firm, Bid) {
     if other != result.0 and bids.of(other) == result.1 { wins_tie(jobs_won, result.0, other) }
   }
 
-  price = min(bids.you else bids.ox, min(bids.ox, bids.swift))
+  price = Firm.all.filter_map(firm => bids.of(firm)).min() else panic("somebody bids")
   winner = tie_order(jobs_won).first_where(firm => bids.of(firm) == price)
     else panic("the lowest bid is somebody's")
   (winner, price)

@@ -1,3 +1,4 @@
+import ./samples { bid_of }
 import ./town { job_count }
 
 test "whatever you bid, each firm makes its winning bids less their quotes" (
@@ -21,8 +22,9 @@ test "your losing bids change what the rivals guess, and so what they ask" {
   var quiet = Game.new(1), loud = Game.new(1), dearer = 0
   while not quiet.is_over() and quiet.market.day == loud.market.day {
     (passed, outbid) = (quiet.bid(none).bids, loud.bid(9999).bids)
-    expect outbid.ox >= passed.ox and outbid.swift >= passed.swift
-    if outbid.ox > passed.ox or outbid.swift > passed.swift { dearer += 1 }
+    rises = Firm.you.rivals().map(rival => bid_of(outbid, rival) - bid_of(passed, rival))
+    expect rises.all(rise => rise >= 0)
+    if rises.any(rise => rise > 0) { dearer += 1 }
   }
 
   expect quiet.gossip.rate(:you) == 10 and loud.gossip.rate(:you) == 12

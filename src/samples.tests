@@ -1,6 +1,7 @@
 // Helpers for writing small towns in tests, and for reading what the game prints.
+import ./auction { Bid, Bids }
 import ./day { Day, Route, Stop, run }
-import ./firms { ByFirm }
+import ./firms { ByFirm, Firm }
 import ./town { Job, Place, Town }
 
 // Reads a place's name, such as "C4".
@@ -35,6 +36,8 @@ pub fn route_in(town: Town, stops: Str) -> Route {
 pub fn day_of(town: Town, you: Str = "", ox: Str = "", swift: Str = "") -> Day {
   run(town, routes_in(town, you, ox, swift)) else panic("these routes can be driven")
 }
+
+pub fn bid_of(bids: Bids, firm: Firm) -> Bid { bids.of(firm) else panic("{firm} doesn't pass") }
 
 // Reads the first word as a number, such as "12", "-$1,234" or "*$96.".
 pub fn number_in(text: Str) -> Int {

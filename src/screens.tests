@@ -1,4 +1,4 @@
-import ./samples { at, blocks_apart, day_of, minutes_in, move, number_in }
+import ./samples { at, bid_of, blocks_apart, day_of, minutes_in, move, number_in }
 import ./town { Town }
 
 // Adds up the miles in the first column of a printed route.
@@ -198,7 +198,7 @@ test "your profit moves by your bid less the cost that you were shown, and by no
     sale = game.bid(bid)
     opened = opening(before, game, sale)
     expect after(opened, "The bids: ")
-      == "You {dollars(bid)}, Ox {dollars(sale.bids.ox)}, Swift {dollars(sale.bids.swift)}."
+      == "You {dollars(bid)}, Ox {dollars(bid_of(sale.bids, :ox))}, Swift {dollars(bid_of(sale.bids, :swift))}."
     if sale.winner == :you {
       profit += gain
       expect number_in(after(opened, if gain < 0 { "You lose " } else { "You make " }))
