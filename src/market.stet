@@ -3,6 +3,7 @@ import ./auction { Bid, Bids, lowest_bid }
 import ./costs { Rate, fines, miles, same_route_same_miles }
 import ./day { Day, Stop, Work, gets_emptied, gets_loaded, rooms_after }
 import ./firms { ByFirm, Firm }
+import ./offers { Offer }
 import ./quotes { Quote, added_cost, adds_job, all_fines, quote, takes_on }
 import ./town { Job, Town }
 
@@ -10,9 +11,14 @@ part proofs/market
 
 pub data Sale { job: Job, bids: Bids, winner: Firm, price: Bid }
 
+// Why you can't offer a job.
+pub type Refusal = not_yours | offered_already
+
 pub type Market {
   pub readonly day: Day,
   pub readonly sales: List<Sale>,
+  // How each of your offers ended, in the order made. If you're the winner, you kept the job.
+  pub readonly resales: List<Sale>,
   // What each firm is owed for being held up, less what it owes for holding up the others.
   pub readonly holdups: ByFirm<Int>,
 }
@@ -23,10 +29,15 @@ pub type Market {
   // The jobs are sold once each, in the order in which they're listed.
   claim @sales.size <= @day.town.jobs.size
     and every at, sale in @sales { sale.job == @day.town.jobs[at] }
-  // A household whose job is sold is loaded once and then unloaded once, by the firm that won it.
-  // No other wagon touches it, and no wagon has any other stop.
+  // You offer only the jobs that you've won, and each at most once.
+  claim every at, resale in @resales {
+    has_won(@sales, :you, resale.job) and not is_sold(@resales[..at], resale.job)
+  }
+  // A household whose job is sold is loaded once and then unloaded once, by the firm that won it
+  // last. No other wagon touches it, and no wagon has any other stop.
   claim every firm: Firm, job: Job {
-    work_on(@day.route(firm), job) == if has_won(@sales, firm, job) { [:load, :unload] } else { [] }
+    work_on(@day.route(firm), job)
+      == if has_job(@sales, @resales, firm, job) { [:load, :unload] } else { [] }
   }
   // Every wagon comes home empty.
   claim every firm: Firm { rooms_after(@day.trips.of(firm)) == 0 }
@@ -39,11 +50,19 @@ spec fn has_won(sales: [Sale], firm: Firm, job: Job) -> Bool {
   any sale in sales { sale.job == job and sale.winner == firm }
 }
 
+spec fn is_sold(sales: [Sale], job: Job) -> Bool {
+  any sale in sales { sale.job == job }
+}
+
+spec fn has_job(sales: [Sale], resales: [Sale], firm: Firm, job: Job) -> Bool {
+  if is_sold(resales, job) { has_won(resales, firm, job) } else { has_won(sales, firm, job) }
+}
+
 pub fn Market.new(town: Town) -> Market {
   // Nobody has a head start.
   claim every firm: Firm, rate: Rate { result.profit(firm, rate) == 0 }
 
-  Market { day: Day.new(town), sales: [], holdups: ByFirm { you: 0, ox: 0, swift: 0 } }
+  Market { day: Day.new(town), sales: [], resales: [], holdups: ByFirm { you: 0, ox: 0, swift: 0 } }
 }
 
 // Returns the jobs that are still to be sold, beginning with the one that's up for bids.
@@ -51,13 +70,25 @@ pub fn Market.unsold(self) -> [Job] { @day.town.jobs[@sales.size..] }
 
 pub fn Market.sale_of(self, job: Job) -> Sale? { @sales.first_where(sale => sale.job == job) }
 
+pub fn Market.resale_of(self, job: Job) -> Sale? { @resales.first_where(sale => sale.job == job) }
+
+// Returns the firm that has the job now, or none if it's unsold.
+pub fn Market.mover(self, job: Job) -> Firm? {
+  claim every firm: Firm { (result == firm) == has_job(@sales, @resales, firm, job) }
+
+  (@resale_of(job) else @sale_of(job))?.winner
+}
+
+// A job that's been handed over counts as its taker's.
 pub fn Market.jobs_won(self) -> ByFirm<Int> {
-  claim every firm: Firm { result.of(firm) == @sales.count(sale => sale.winner == firm) }
+  claim every firm: Firm {
+    result.of(firm) == @sales.count(sale => @mover(sale.job) == firm)
+  }
 
   ByFirm {
-    you: @sales.count(sale => sale.winner == :you),
-    ox: @sales.count(sale => sale.winner == :ox),
-    swift: @sales.count(sale => sale.winner == :swift),
+    you: @sales.count(sale => @mover(sale.job) == :you),
+    ox: @sales.count(sale => @mover(sale.job) == :ox),
+    swift: @sales.count(sale => @mover(sale.job) == :swift),
   }
 }
 
@@ -65,9 +96,16 @@ pub fn Market.fees(self, firm: Firm) -> Int {
   @sales.sum(sale => if sale.winner == firm { sale.price } else { 0 })
 }
 
+// Returns what a rival is paid for taking over your jobs. For you, it's minus what they're paid.
+pub fn Market.farmed_out(self, firm: Firm) -> Int {
+  @resales.sum(sale => {
+    (if sale.winner == firm { sale.price } else { 0 }) - (if firm == :you { sale.price } else { 0 })
+  })
+}
+
 // Returns what the firm makes if the day is run as it's now planned.
 pub fn Market.profit(self, firm: Firm, rate: Rate) -> Int {
-  @fees(firm) + @holdups.of(firm) - miles(@day, firm) * rate - fines(@day, firm)
+  @fees(firm) + @farmed_out(firm) + @holdups.of(firm) - miles(@day, firm) * rate - fines(@day, firm)
 }
 
 // Quotes the job that's up for bids.
@@ -98,7 +136,7 @@ pub fn Market.sell(edit self, bids: Bids, rates: ByFirm<Rate>) -> Sale {
   require not @unsold().is_empty()
   claim (result.winner, result.price) == lowest_bid(bids, (old self).jobs_won())
   claim result.bids == bids and result.job == (old self).unsold()[0]
-  claim @sales == old @sales + [result]
+  claim @sales == old @sales + [result] and @resales == old @resales
   claim @day == (old self).next_quote(result.winner, rates.of(result.winner)).day
   claim takes_on(old @day, @day, result.winner, result.job)
 
@@ -125,7 +163,7 @@ pub fn Market.sell(edit self, bids: Bids, rates: ByFirm<Rate>) -> Sale {
 
   proof moves_one_more(self, planned, sale)
   proof still_ends_empty(@day, planned, winner, sale.job)
-  self = Market { day: planned, sales: @sales + [sale], holdups }
+  self = Market { day: planned, sales: @sales + [sale], resales: @resales, holdups }
   prove every firm: Firm {
     @fees(firm) == (old self).fees(firm) + if firm == winner { price } else { 0 }
   }
@@ -133,7 +171,64 @@ pub fn Market.sell(edit self, bids: Bids, rates: ByFirm<Rate>) -> Sale {
   sale
 }
 
-// The winner pays each rival the fines that its new route adds to that rival's.
+// Returns none if you may offer the job.
+pub fn Market.refusal(self, job: Job) -> Refusal? {
+  claim (result is none) == (has_won(@sales, :you, job) and not is_sold(@resales, job))
+
+  if @mover(job) != :you { return :not_yours }
+  if @resale_of(job) is not none { :offered_already } else { none }
+}
+
+// Gives a job that you offer to the lowest bidder. A rival takes the route that it was quoted, and
+// you pay it its bid.
+pub fn Market.resell(edit self, job: Job, bids: Bids, rates: ByFirm<Rate>) -> Sale {
+  require @refusal(job) is none
+  spec offer = Offer.new(old @day, job)
+  claim (result.winner, result.price) == lowest_bid(bids, (old self).jobs_won())
+  claim result.bids == bids and result.job == job
+  claim @sales == old @sales and @resales == old @resales + [result]
+
+  // If you keep the job, no route changes, and nobody gains or loses a dollar.
+  claim if result.winner == :you {
+    @day == old @day and every firm: Firm { gain(old self, self, firm, rates) == 0 }
+  }
+
+  // Otherwise you gain your saving less the winning bid, the taker gains that bid less its quote,
+  // and the third firm neither gains nor loses.
+  claim if result.winner != :you {
+    offer.quote(result.winner, rates.of(result.winner)) is some(found)
+      and @day == found.day
+      and gain(old self, self, :you, rates) == offer.saving(rates.you) - result.price
+      and gain(old self, self, result.winner, rates) == result.price - found.cost()
+  }
+
+  claim result.winner == :ox or gain(old self, self, :ox, rates) == 0
+  claim result.winner == :swift or gain(old self, self, :swift, rates) == 0
+
+  (winner, price) = lowest_bid(bids, @jobs_won())
+  sale = Sale { job, bids, winner, price }
+  if winner == :you {
+    @resales.push(sale)
+    return sale
+  }
+
+  offered = Offer.new(@day, job)
+  taken = offered.quote(winner, rates.of(winner)) else panic("a rival that can't fit a job passes")
+
+  // You're credited with the fines that fall as the job leaves your wagon, and the taker answers
+  // for all that changes from there.
+  credited = settle_holdups(@holdups, @day, offered.day, :you)
+  holdups = settle_holdups(credited, offered.day, taken.day, winner)
+  self = Market { day: taken.day, sales: @sales, resales: @resales + [sale], holdups }
+  sale
+}
+
+pub spec fn gain(before: Market, after: Market, firm: Firm, rates: ByFirm<Rate>) -> Int {
+  after.profit(firm, rates.of(firm)) - before.profit(firm, rates.of(firm))
+}
+
+// The winner pays each rival the fines that its new route adds to that rival's, and is credited
+// with any that it takes off.
 fn settle_holdups(take holdups: ByFirm<Int>, before: Day, after: Day, winner: Firm) -> ByFirm<Int> {
   claim result.you + result.ox + result.swift
     == (old holdups).you + (old holdups).ox + (old holdups).swift

@@ -7,7 +7,11 @@ proof fn moves_one_more(market: Market, planned: Day, sale: Sale) {
   require takes_on(market.day, planned, sale.winner, sale.job)
   claim every firm: Firm, job: Job {
     work_on(planned.route(firm), job)
-      == if has_won(market.sales + [sale], firm, job) { [:load, :unload] } else { [] }
+      == if has_job(market.sales + [sale], market.resales, firm, job) {
+        [:load, :unload]
+      } else {
+        []
+      }
   } by {
     if firm == sale.winner {
       adds_work(market.day.route(firm), planned.route(firm), sale.job, job)
