@@ -5,9 +5,14 @@ import ./costs { Rate, highest_rate, lowest_rate }
 import ./firms { ByFirm, Firm }
 import ./gossip { Gossip }
 import ./leases
-import ./market { Market, Sale }
+import ./market { Market, Sale, gain }
+import ./offers { Offer }
 import ./quotes { Quote, added_cost }
 import ./rivals { Margin, Rival, fattest_margin, thinnest_margin }
+import ./town { Job }
+
+// A job that a rival took over, with what that really saved you, and cost the rival.
+pub data Handover { sale: Sale, saved: Int, cost: Int }
 
 pub type Game {
   // The rivals' rates and margins are drawn from the seed, so it's as secret as they are.
@@ -17,6 +22,7 @@ pub type Game {
   pub readonly rates: ByFirm<Rate>,
   // What each job that's been sold would have cost each firm.
   pub readonly true_costs: List<ByFirm<Int>>,
+  pub readonly handovers: List<Handover>,
   // For each job, the margin that Ox wants, and then Swift's.
   margins: List<[Margin; 2]>,
 }
@@ -27,7 +33,8 @@ pub fn Game.new(seed: u64) -> Game {
   town = leases.draw_town(edit rng)
   rates = ByFirm { you: draw_rate(edit rng), ox: draw_rate(edit rng), swift: draw_rate(edit rng) }
   margins = town.jobs.map(_ => [draw_margin(edit rng), draw_margin(edit rng)])
-  Game { seed, market: Market.new(town), gossip: Gossip.new(), rates, true_costs: [], margins }
+  market = Market.new(town)
+  Game { seed, market, gossip: Gossip.new(), rates, true_costs: [], handovers: [], margins }
 }
 
 fn draw_rate(edit rng: Rng) -> Rate { rng.between(lowest_rate, highest_rate) }
@@ -49,6 +56,8 @@ pub fn Game.next_quote(self, firm: Firm) -> Quote {
   @market.next_quote(firm, @rates.of(firm))
 }
 
+pub fn Game.offer(self, job: Job) -> Offer { Offer.new(@market.day, job) }
+
 pub fn Game.profit(self, firm: Firm) -> Int { @market.profit(firm, @rates.of(firm)) }
 
 // Returns the firms with the highest profit.
@@ -60,17 +69,21 @@ pub fn Game.leaders(self) -> List<Firm> {
   Firm.all.filter(firm => firm.rivals().all(rival => @profit(firm) >= @profit(rival)))
 }
 
-fn Game.margin(self, rival: Rival) -> Margin { @margins[@market.sales.size][Int(rival)] }
+fn Game.margin(self, rival: Rival, job: Job) -> Margin { @margins[job.number - 1][Int(rival)] }
 
 fn Game.sealed_bid(self, rival: Rival) -> Bid {
   // Ox never works at a loss.
   claim if rival == :ox { result > @next_quote(:ox).cost() }
 
-  rival.bid(@market, @gossip, @rates.of(rival.firm), @margin(rival))
+  rival.bid(@market, @gossip, @rates.of(rival.firm), @margin(rival, @market.unsold()[0]))
+}
+
+fn Game.sealed_takeover_bid(self, rival: Rival, job: Job) -> Bid? {
+  rival.takeover_bid(@offer(job), @gossip, @rates.of(rival.firm), @margin(rival, job))
 }
 
 // Whether two games agree in all that's public, and in this firm's rate. They may differ in the
-// seed, in the other firms' rates, in the true costs and in the rivals' margins.
+// seed, in the other firms' rates, in the true costs and savings, and in the rivals' margins.
 pub spec fn look_alike(a: Game, b: Game, firm: Firm) -> Bool {
   identical(a.market, b.market)
     and identical(a.gossip, b.gossip)
@@ -81,15 +94,30 @@ pub spec fn look_alike(a: Game, b: Game, firm: Firm) -> Bool {
 // secrets itself, since a slip in `Rival.firm` or `Game.margin` could hand it someone else's.
 pub proof fn rates_are_secret(a: Game, b: Game) {
   require not a.is_over()
-  claim if look_alike(a, b, :ox) and same_margin(a, b, 0) { a.sealed_bid(:ox) == b.sealed_bid(:ox) }
-  claim if look_alike(a, b, :swift) and same_margin(a, b, 1) {
+  claim if look_alike(a, b, :ox) and same_margin(a, b, a.market.sales.size, 0) {
+    a.sealed_bid(:ox) == b.sealed_bid(:ox)
+  }
+
+  claim if look_alike(a, b, :swift) and same_margin(a, b, a.market.sales.size, 1) {
     a.sealed_bid(:swift) == b.sealed_bid(:swift)
   }
 }
 
-// Whether the games have the same margin for the next job, at this place in its pair.
-spec fn same_margin(a: Game, b: Game, at: Int) -> Bool {
-  a.margins[a.market.sales.size][at] == b.margins[b.market.sales.size][at]
+// So is its bid in an offer, where the only margin that matters is the one for the offered job.
+pub proof fn offers_are_sealed(a: Game, b: Game, job: Job) {
+  require job.number <= a.market.sales.size
+  claim if look_alike(a, b, :ox) and same_margin(a, b, job.number - 1, 0) {
+    a.sealed_takeover_bid(:ox, job) == b.sealed_takeover_bid(:ox, job)
+  }
+
+  claim if look_alike(a, b, :swift) and same_margin(a, b, job.number - 1, 1) {
+    a.sealed_takeover_bid(:swift, job) == b.sealed_takeover_bid(:swift, job)
+  }
+}
+
+// Whether the games have the same margin for the job at this position, at this place in its pair.
+spec fn same_margin(a: Game, b: Game, job_at: Int, at: Int) -> Bool {
+  a.margins[job_at][at] == b.margins[job_at][at]
 }
 
 // Opens the three bids for the next job, and sells it. To pass, bid none.
@@ -106,6 +134,7 @@ pub fn Game.bid(edit self, yours: Bid?) -> Sale {
   claim result.job == (old self).market.unsold()[0]
   claim @market.sales == (old self).market.sales + [result]
   claim @market.day == (old self).next_quote(result.winner).day
+  claim @market.resales == (old self).market.resales and @handovers == old @handovers
   claim @rates == old @rates
 
   // The winner gains its bid less its quote, and nobody else gains or loses a dollar.
@@ -133,5 +162,69 @@ pub fn Game.bid(edit self, yours: Bid?) -> Sale {
   before = @market
   sale = @market.sell(bids, @rates)
   @gossip = @gossip.after_hearing(before, bids, sale.winner)
+  sale
+}
+
+// Opens the three bids for a job that you offer. Yours is the most that you'll pay.
+pub fn Game.farm_out(edit self, job: Job, yours: Bid) -> Sale {
+  require @market.refusal(job) is none
+  spec offered = (old self).offer(job)
+
+  // The rivals' bids were settled before yours was known.
+  claim result.bids == Bids {
+    you: yours,
+    ox: (old self).sealed_takeover_bid(:ox, job),
+    swift: (old self).sealed_takeover_bid(:swift, job),
+  }
+
+  // The lowest of those bids wins, with the job still counted as yours.
+  claim (result.winner, result.price) == lowest_bid(result.bids, (old self).market.jobs_won())
+  claim result.job == job and @market.resales == (old self).market.resales + [result]
+
+  // Nothing else is sold, and the gossip learns nothing.
+  claim @market.sales == (old self).market.sales and @true_costs == old @true_costs
+  claim identical(@gossip, old @gossip) and @rates == old @rates
+
+  // If you keep the job, no route changes, and nobody gains or loses a dollar.
+  claim if result.winner == :you {
+    @market.day == (old @market).day
+      and @handovers == old @handovers
+      and every firm: Firm { gain(old @market, @market, firm, @rates) == 0 }
+  }
+
+  // Otherwise the taker takes the route that it was quoted, and gains its bid less that quote. You
+  // gain your saving less that bid. The saving and the quote are kept for the end of the day.
+  claim if result.winner != :you {
+    offered.quote(result.winner, @rates.of(result.winner)) is some(found)
+      and @market.day == found.day
+      and gain(old @market, @market, result.winner, @rates) == result.price - found.cost()
+      and gain(old @market, @market, :you, @rates) == offered.saving(@rates.you) - result.price
+      and @handovers
+        == old @handovers
+          + [Handover { sale: result, saved: offered.saving(@rates.you), cost: found.cost() }]
+  }
+
+  // The third firm neither gains nor loses.
+  claim result.winner == :ox or gain(old @market, @market, :ox, @rates) == 0
+  claim result.winner == :swift or gain(old @market, @market, :swift, @rates) == 0
+
+  // No rival is ever the worse for an offer, and nor are you if you bid no more than your saving.
+  claim gain(old @market, @market, :ox, @rates) >= 0
+  claim gain(old @market, @market, :swift, @rates) >= 0
+  claim gain(old @market, @market, :you, @rates) >= min(offered.saving(@rates.you) - yours, 0)
+
+  offer = @offer(job)
+  bids = Bids {
+    you: yours,
+    ox: @sealed_takeover_bid(:ox, job),
+    swift: @sealed_takeover_bid(:swift, job),
+  }
+
+  sale = @market.resell(job, bids, @rates)
+  if sale.winner != :you {
+    taken = offer.quote(sale.winner, @rates.of(sale.winner)) else panic("the taker fits the job")
+    @handovers.push(Handover { sale, saved: offer.saving(@rates.you), cost: taken.cost() })
+  }
+
   sale
 }

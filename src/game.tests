@@ -1,3 +1,5 @@
+import ./costs { fines, miles }
+import ./day { Day, Stop, run }
 import ./samples { bid_of }
 import ./town { job_count }
 
@@ -60,11 +62,94 @@ test "a player who heeds the gossip is an even match for the rivals" {
 test "a rival's margin can't be read from its last one, or from the other rival's" {
   var game = Game.new(1), wanted = List<(Margin, Margin)>()
   while not game.is_over() {
-    wanted.push((game.margin(:ox), game.margin(:swift)))
+    job = game.market.unsold()[0]
+    wanted.push((game.margin(:ox, job), game.margin(:swift, job)))
     _ = game.bid(none)
   }
 
   expect Set.of(wanted.map(pair => pair.0)).size >= 6
     and Set.of(wanted.map(pair => pair.1)).size >= 6
   expect wanted.count(pair => pair.0 != pair.1) >= 9
+}
+
+// What the day costs a firm that answers for its own miles and for everyone's fines.
+fn bill(day: Day, firm: Firm, rate: Int) -> Int {
+  miles(day, firm) * rate + Firm.all.sum(each => fines(day, each))
+}
+
+// Tries the job's stops at every pair of places in the firm's route.
+fn model_cost(supposed: Day, job: Job, firm: Firm, rate: Int) -> Int? {
+  var costs = List<Int>()
+  stops = supposed.route(firm).size
+  for load_at in 0..=stops {
+    for unload_at in load_at + 1..=stops + 1 {
+      var routes = supposed.routes()
+      routes.of(firm).insert(load_at, Stop { work: :load, job })
+      routes.of(firm).insert(unload_at, Stop { work: :unload, job })
+      day = run(supposed.town, routes) else continue
+      costs.push(bill(day, firm, rate) - bill(supposed, firm, rate))
+    }
+  }
+
+  costs.min()
+}
+
+fn model_bid(game: Game, job: Job, firm: Firm, other: Firm, margin: Int) -> Int? {
+  supposed = game.market.day.without(job)
+  cost = try model_cost(supposed, job, firm, game.rates.of(firm))
+  your_rate = game.gossip.rate(:you)
+  var guesses: List<Int> = [
+    bill(game.market.day, :you, your_rate) - bill(supposed, :you, your_rate),
+  ]
+  if model_cost(supposed, job, other, game.gossip.rate(other)) is some(guess) {
+    guesses.push(guess)
+  }
+
+  lead = guesses.sorted()[0] - cost
+  max(cost + margin + (if lead > 0 { lead / 2 } else { 0 }), 0)
+}
+
+test "in an offer, the rivals bid as a plain model does, and the profits move as they must" {
+  var passes = 0, free = 0, handovers = 0
+  for seed in 0..200 {
+    var rng = random.new(seed), game = Game.new(u64(seed)), wanted = List<(Int, Int)>()
+    while not game.is_over() {
+      for job in copy game.market.day.town.jobs {
+        if game.market.refusal(job) is not none or rng.chance(0.8) { continue }
+        before = game
+        sale = game.farm_out(job, rng.below(400))
+        (ox_margin, swift_margin) = wanted[job.number - 1]
+        expect sale.bids.ox == model_bid(before, job, :ox, :swift, ox_margin)
+        expect sale.bids.swift == model_bid(before, job, :swift, :ox, swift_margin)
+        expect game.gossip == before.gossip
+
+        var gains = ByFirm { you: 0, ox: 0, swift: 0 }
+        if sale.winner != :you {
+          supposed = before.market.day.without(job)
+          rate = game.rates.you
+          saved = bill(before.market.day, :you, rate) - bill(supposed, :you, rate)
+          cost = model_cost(supposed, job, sale.winner, game.rates.of(sale.winner))
+            else panic("the taker fits the job")
+          gains.you = saved - sale.price
+          gains.of(sale.winner) = sale.price - cost
+          expect game.handovers.last() == Handover { sale, saved, cost }
+          handovers += 1
+        }
+
+        for firm in Firm.all {
+          expect game.profit(firm) - before.profit(firm) == gains.of(firm)
+        }
+
+        passes += [sale.bids.ox, sale.bids.swift].count(bid => bid is none)
+        free += [sale.bids.ox, sale.bids.swift].count(bid => bid == 0)
+      }
+
+      next = game.market.unsold()[0]
+      wanted.push((game.margin(:ox, next), game.margin(:swift, next)))
+      _ = game.bid(if rng.chance(0.6) { 0 } else { none })
+    }
+  }
+
+  // The rare bids were among those checked.
+  expect passes >= 3 and free >= 3 and handovers >= 100
 }

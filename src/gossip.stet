@@ -3,6 +3,7 @@ import ./auction { Bids }
 import ./costs { Rate, highest_rate, lowest_rate }
 import ./firms { ByFirm, Firm }
 import ./market { Market }
+import ./offers { Offer }
 
 const usual_margin = 12         // A losing bid is taken to be about this far above its firm's cost.
 const fewest_telling_miles = 4  // A bid for a shorter detour is mostly margin.
@@ -25,6 +26,11 @@ pub fn Gossip.rate(self, firm: Firm) -> Rate {
 // Guesses what the next job would cost the firm.
 pub fn Gossip.cost(self, market: Market, firm: Firm) -> Int {
   market.next_quote(firm, @rate(firm)).cost()
+}
+
+// Guesses what it would cost a rival to take over the job. Returns none if it can't fit it.
+pub fn Gossip.takeover_cost(self, offer: Offer, firm: Firm) -> Int? {
+  offer.quote(firm, @rate(firm)).map(found => found.cost())
 }
 
 // Learns from the losing bids for the market's next job. A winning bid says little, since a firm

@@ -4,6 +4,7 @@ import ./costs { Rate }
 import ./firms { Firm }
 import ./gossip { Gossip }
 import ./market { Market }
+import ./offers { Offer }
 import ./quotes { Quote, quote }
 import ./town { Job }
 
@@ -49,4 +50,20 @@ pub fn Rival.bid(self, market: Market, gossip: Gossip, rate: Rate, margin: Margi
   // It leaves a quarter of its lead unclaimed, in case the guess is too high.
   lead = max(to_beat - cost, 0)
   max(cost + margin + lead * 3 / 4, 0)
+}
+
+// Bids for a job that you offer, or returns none to pass. Nobody gambles on an offer.
+pub fn Rival.takeover_bid(self, offer: Offer, gossip: Gossip, rate: Rate, margin: Margin) -> Bid? {
+  // It passes only if it can't fit the job, and never takes one over at a loss.
+  claim match offer.quote(@firm, rate) {
+    some(found) => result is some(bid) and bid >= found.cost() + margin
+    none => result is none
+  }
+
+  cost = (try offer.quote(@firm, rate)).cost()
+  saving = offer.saving(gossip.rate(:you))
+  other: Firm = if self == :ox { :swift } else { :ox }
+  to_beat = min(saving, gossip.takeover_cost(offer, other) else saving)
+  lead = max(to_beat - cost, 0)
+  max(cost + margin + lead / 2, 0)
 }
