@@ -6,7 +6,7 @@ import ./town { JobNumber }
 pub type Command = bid(Bid) | pass | show(Screen) | quit
 
 // What the player can look at before bidding.
-pub type Screen = jobs | quote(JobNumber) | route(Firm) | map | help
+pub type Screen = jobs | quote(JobNumber) | offer(JobNumber) | route(Firm) | map | help
 
 pub table Mistake | message: Str {
   unknown         | "Type a bid in dollars, or pass. For the other commands, type help."
@@ -14,6 +14,7 @@ pub table Mistake | message: Str {
   huge_bid        | "That's more money than there is. To stay out of this one, type pass."
   bad_job         | "Give the number of a job on the list, as in: quote 7"
   bad_firm        | "Give the name of a firm, as in: route ox"
+  bad_offer       | "Give a job that you've won, and the most that you'll pay, as in: offer 3 90"
 }
 
 pub fn parse(line: [u8]) -> Command {
@@ -23,6 +24,8 @@ pub fn parse(line: [u8]) -> Command {
     ["jobs" | "j"] => :show(:jobs)
     ["quote", number] => :show(:quote(parse_job(number) else fail Mistake.bad_job))
     ["quote"] => fail Mistake.bad_job
+    ["offer", number] => :show(:offer(parse_job(number) else fail Mistake.bad_offer))
+    ["offer", ..] => fail Mistake.bad_offer
     ["route" | "r"] => :show(:route(:you))
     ["route" | "r", name] => :show(:route(Firm.from_name(name) else fail Mistake.bad_firm))
     ["map" | "m"] => :show(:map)

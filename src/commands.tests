@@ -30,3 +30,10 @@ test "each command is read by its name or its short form" {
   expect parse(each("map", "m")) == :show(:map)
   expect parse(each("help", "h", "?")) == :show(:help)
 }
+
+test "an offer needs the number of a job" {
+  expect parse("offer 1") == :show(:offer(1)) and parse(" OFFER  12 ") == :show(:offer(12))
+  expect parse(
+    each("offer", "offer 0", "offer 13", "offer Chen", "offer $1")
+  ) fails Mistake.bad_offer
+}

@@ -113,6 +113,7 @@ test "a whole game prints the screens that are asked for, and opens the books la
     for (line, answer) in [
       ("jobs", screens.job_list(game)),
       ("quote {13 - number}", screens.job_quote(game, 13 - number)),
+      ("offer {max(number - 1, 1)}", screens.job_offer(game, max(number - 1, 1))),
       ("route", screens.your_route(game)),
       ("route you", screens.your_route(game)),
       ("route ox", "Ox's route:\n" + timetable(game.market.day, :ox)),
@@ -163,7 +164,10 @@ const mistakes: List<(Text, Text)> = [
   ("9".repeat(30), "That's more money than there is. To stay out of this one, type pass.\n"),
   ("quote 13", "Give the number of a job on the list, as in: quote 7\n"),
   ("route mule", "Give the name of a firm, as in: route ox\n"),
+  ("offer", give_a_job),
 ]
+
+const give_a_job = "Give a job that you've won, and the most that you'll pay, as in: offer 3 90\n"
 
 const leaving = "You leave before the bidding is over. This was town"
 
@@ -177,6 +181,10 @@ fn reply_in_town(seed: u64, earlier: Str, line: Str) -> Text {
 
 fn prompt_for(job: Int) -> Text {
   "Your bid for job {job}? (dollars, pass, jobs, quote N, route, map, help)\n"
+}
+
+fn prompt_with_offer(job: Int) -> Text {
+  "Your bid for job {job}? (dollars, pass, jobs, quote N, offer N, route, map, help)\n"
 }
 
 test "a mistake gets its message and the prompt, and nothing else" with scenarios {
@@ -207,7 +215,7 @@ test "a rival's route is shown as yours is, with no stars and no profit" with sc
              7  D4  13:12-13:32  load 3 Chen             5
              5  A6  13:52-14:12  unload 3 Chen           0
              6  C2  14:36        home
-      {prompt_for(5)}
+      {prompt_with_offer(5)}
       """
   })
 }
@@ -216,5 +224,61 @@ test "the help mentions the rivals' routes" with scenarios {
   with_game(() => {
     help = reply_in_town(1, "", "help")
     expect help.contains("route ox") and help.contains("route swift")
+  })
+}
+
+test "looking at an offer shows the saving, the route and the gossip" with scenarios {
+  with_game(() => {
+    expect reply_in_town(4, "", "100").ends_with(prompt_with_offer(2))
+    expect reply_in_town(4, "100\n", "offer 1") == """
+      Without job 1 you save $192 (16 fewer miles at $12), by this route:
+      The wagon stays in its yard at E5.
+      Gossip says it would cost Ox about $126.
+      Gossip says it would cost Swift about $66.
+      {prompt_with_offer(2)}
+      """
+    expect reply_in_town(4, "100\n", "offer 2") == "Job 2 isn't yours.\n" + prompt_with_offer(2)
+    expect reply_in_town(4, "pass\n", "offer 1") == "Job 1 isn't yours.\n" + prompt_for(2)
+  })
+}
+
+test "a saving has every fine that falls, with the old home emptied as planned" with scenarios {
+  with_game(() => {
+    expect reply_in_town(30, "0\n0\npass\n", "offer 1") == """
+      Without job 1 you save $444 (10 fewer miles at $9, $154 in fines, $200 for holding up rivals), by this route:
+         Miles  To  Time         Work               Aboard
+             5  I4  09:00-09:20  load 2 Baptiste         5
+             9  C1  12:50-13:10  unload 2 Baptiste       0  waits 174 min at the door
+             6  E5  13:34        home
+      Gossip says it would cost Ox about $88.
+      Gossip says it would cost Swift about $108.
+      {prompt_with_offer(4)}
+      """
+  })
+}
+
+test "the gossip's cost is below $0 for a rival that would empty a home sooner" with scenarios {
+  with_game(() => {
+    shown = reply_in_town(30, "0\n0\npass\n", "offer 2")
+    expect shown.starts_with(
+      "Without job 2 you save $298 (16 fewer miles at $9, $154 in fines), by"
+    )
+    expect shown.ends_with("""
+      Gossip says it would cost Ox about -$2.
+      Gossip says it would cost Swift about -$92.
+      {prompt_with_offer(4)}
+      """)
+  })
+}
+
+const stuck_in_town_72 = "pass\n0\n" + "pass\n".repeat(5)
+
+test "you're told which rivals can't fit an offered job" with scenarios {
+  with_game(() => {
+    expect reply_in_town(44, "pass\n0\npass\n", "offer 2").ends_with(
+      "Gossip says it would cost Ox about $88.\nSwift can't fit it.\n" + prompt_with_offer(4)
+    )
+    expect reply_in_town(72, stuck_in_town_72, "offer 2")
+      .ends_with("at E5.\nOx can't fit it.\nSwift can't fit it.\n" + prompt_with_offer(8))
   })
 }

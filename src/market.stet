@@ -5,7 +5,7 @@ import ./day { Day, Stop, Work, gets_emptied, gets_loaded, rooms_after }
 import ./firms { ByFirm, Firm }
 import ./offers { Offer }
 import ./quotes { Quote, added_cost, adds_job, all_fines, quote, takes_on }
-import ./town { Job, Town }
+import ./town { Job, JobNumber, Town }
 
 part proofs/market
 
@@ -64,6 +64,8 @@ pub fn Market.new(town: Town) -> Market {
 
   Market { day: Day.new(town), sales: [], resales: [], holdups: ByFirm { you: 0, ox: 0, swift: 0 } }
 }
+
+pub fn Market.job(self, number: JobNumber) -> Job { @day.town.jobs[number - 1] }
 
 // Returns the jobs that are still to be sold, beginning with the one that's up for bids.
 pub fn Market.unsold(self) -> [Job] { @day.town.jobs[@sales.size..] }

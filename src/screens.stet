@@ -6,7 +6,7 @@ import ./costs { fine_per_minute, highest_rate, lowest_rate }
 import ./firms { Firm }
 import ./game { Game, look_alike }
 import ./holdups { Holdup }
-import ./market { Market, Sale }
+import ./market { Market, Refusal, Sale }
 import ./quotes { Quote, quote }
 import ./rivals { savings }
 import ./street_map { street_map }
@@ -33,6 +33,7 @@ pub fn show(game: Game, screen: Screen) -> Text {
   match screen {
     :jobs => job_list(game)
     :quote(number) => job_quote(game, number)
+    :offer(number) => job_offer(game, number)
     :route(:you) => your_route(game)
     :route(rival) => "{rival.title}'s route:\n" + timetable(game.market.day, rival)
     :map => map(game)
@@ -115,7 +116,7 @@ fn best_savings(game: Game) -> Text {
 // Shows the route behind a job's cost, and the one behind any saving that the next job brings it.
 pub fn job_quote(game: Game, number: JobNumber) -> Text {
   market = game.market
-  job = market.day.town.jobs[number - 1]
+  job = market.job(number)
   if market.sale_of(job) is some(sale) {
     return "Job {number} went to {mention(sale.winner)} for {dollars(sale.price)}.\n"
   }
@@ -132,6 +133,32 @@ pub fn job_quote(game: Game, number: JobNumber) -> Text {
   text
 }
 
+// Shows what you'd save by handing a job over, and what the rivals are guessed to make of it.
+pub fn job_offer(game: Game, number: JobNumber) -> Text {
+  job = game.market.job(number)
+  if game.market.refusal(job) is some(reason) { return refused(job, reason) }
+
+  offer = game.offer(job)
+  rate = game.rates.you
+  miles = "{offer.fewer_miles} fewer miles at {dollars(rate)}"
+  parts = itemized(miles, offer.own_fines, offer.rivals_fines)
+  guesses = Firm.you.rivals().map(firm => match game.gossip.takeover_cost(offer, firm) {
+    some(cost) => "Gossip says it would cost {firm.title} about {dollars(cost)}.\n"
+    none => "{firm.title} can't fit it.\n"
+  })
+
+  "Without job {number} you save {dollars(offer.saving(rate))} ({parts}), by this route:\n"
+    + timetable(offer.day, :you)
+    + guesses.join("")
+}
+
+pub fn refused(job: Job, reason: Refusal) -> Text {
+  match reason {
+    :not_yours => "Job {job.number} isn't yours.\n"
+    :offered_already => "Job {job.number} has been offered already.\n"
+  }
+}
+
 pub fn your_route(game: Game) -> Text {
   timetable(game.market.day, :you) + "Your profit stands at {dollars(game.profit(:you))}.\n"
 }
@@ -144,7 +171,9 @@ pub fn map(game: Game) -> Text {
 }
 
 pub fn prompt(game: Game) -> Text {
-  "Your bid for job {game.market.unsold()[0].number}? (dollars, pass, jobs, quote N, route, map, help)\n"
+  market = game.market
+  offer = if market.sales.any(sale => market.refusal(sale.job) is none) { " offer N," } else { "" }
+  "Your bid for job {market.unsold()[0].number}? (dollars, pass, jobs, quote N,{offer} route, map, help)\n"
 }
 
 fn describe(market: Market, job: Job) -> Text {
@@ -160,15 +189,18 @@ fn describe(market: Market, job: Job) -> Text {
 }
 
 fn priced_route(found: Quote, job: Job) -> Text {
-  var parts: List<Text> = ["{found.extra_miles} more miles at {dollars(found.rate)}"]
-  if found.own_fines != 0 { parts.push("{dollars(found.own_fines)} in fines") }
-  if found.rivals_fines != 0 {
-    parts.push("{dollars(found.rivals_fines)} for holding up rivals")
-  }
-
-  "Your extra cost is {dollars(found.cost())} ({parts.join(", ")}), by this route:\n"
+  miles = "{found.extra_miles} more miles at {dollars(found.rate)}"
+  parts = itemized(miles, found.own_fines, found.rivals_fines)
+  "Your extra cost is {dollars(found.cost())} ({parts}), by this route:\n"
     + timetable(found.day, :you, job)
     + found.holdups.map(holdup_line).join("")
+}
+
+fn itemized(miles: Str, own_fines: Int, rivals_fines: Int) -> Text {
+  var parts: List<Text> = [miles]
+  if own_fines != 0 { parts.push("{dollars(own_fines)} in fines") }
+  if rivals_fines != 0 { parts.push("{dollars(rivals_fines)} for holding up rivals") }
+  parts.join(", ")
 }
 
 fn holdup_line(holdup: Holdup) -> Text {
