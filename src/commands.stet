@@ -3,7 +3,7 @@ import ./auction { Bid }
 import ./firms { Firm }
 import ./town { JobNumber }
 
-pub type Command = bid(Bid) | pass | show(Screen) | quit
+pub type Command = bid(Bid) | pass | offer(JobNumber, Bid) | show(Screen) | quit
 
 // What the player can look at before bidding.
 pub type Screen = jobs | quote(JobNumber) | offer(JobNumber) | route(Firm) | map | help
@@ -25,6 +25,7 @@ pub fn parse(line: [u8]) -> Command {
     ["quote", number] => :show(:quote(parse_job(number) else fail Mistake.bad_job))
     ["quote"] => fail Mistake.bad_job
     ["offer", number] => :show(:offer(parse_job(number) else fail Mistake.bad_offer))
+    ["offer", number, amount] => parse_offer(number, amount) else fail Mistake.bad_offer
     ["offer", ..] => fail Mistake.bad_offer
     ["route" | "r"] => :show(:route(:you))
     ["route" | "r", name] => :show(:route(Firm.from_name(name) else fail Mistake.bad_firm))
@@ -38,6 +39,11 @@ pub fn parse(line: [u8]) -> Command {
 }
 
 fn parse_job(number: Str) -> JobNumber? { JobNumber.of(try number.to_int()) }
+
+fn parse_offer(number: Str, amount: Str) -> Command? {
+  most = parse_bid(amount) catch _ { return none }
+  :offer(try parse_job(number), most)
+}
 
 fn parse_bid(amount: Str) -> Bid {
   digits = amount.trim_prefix("$")

@@ -37,3 +37,15 @@ test "an offer needs the number of a job" {
     each("offer", "offer 0", "offer 13", "offer Chen", "offer $1")
   ) fails Mistake.bad_offer
 }
+
+test "the most that you'll pay is written like any bid" {
+  expect parse(each("offer 3 90", "OFFER 3 $90", "offer\t3  $090 ")) == :offer(3, 90)
+  expect parse("offer 12 0") == :offer(12, 0)
+  expect parse("offer 1 9223372036854775807") == :offer(1, Int.max_value())
+  expect parse(
+    each("offer 2 -5", "offer 1 pass", "offer 1 2 3", "offer 13 5", "offer 1 $")
+  ) fails Mistake.bad_offer
+  expect parse(
+    each("offer 1 1,000", "offer 1 bid 5", "offer 1 9223372036854775808")
+  ) fails Mistake.bad_offer
+}

@@ -165,6 +165,7 @@ const mistakes: List<(Text, Text)> = [
   ("quote 13", "Give the number of a job on the list, as in: quote 7\n"),
   ("route mule", "Give the name of a firm, as in: route ox\n"),
   ("offer", give_a_job),
+  ("offer 12 50", "Job 12 isn't yours.\n"),
 ]
 
 const give_a_job = "Give a job that you've won, and the most that you'll pay, as in: offer 3 90\n"
@@ -280,5 +281,112 @@ test "you're told which rivals can't fit an offered job" with scenarios {
     )
     expect reply_in_town(72, stuck_in_town_72, "offer 2")
       .ends_with("at E5.\nOx can't fit it.\nSwift can't fit it.\n" + prompt_with_offer(8))
+  })
+}
+
+// Returns the opening of an offer's bids, which comes before the blank line.
+fn offer_in_town(seed: u64, earlier: Str, line: Str) -> List<Text> {
+  reply_in_town(seed, earlier, line).cut_text("\n\n--- Job ").0.lines().map(each => "{each}")
+}
+
+// Returns the screen of the job that's up for bids after this line, with its prompt.
+fn job_after(seed: u64, earlier: Str, line: Str) -> Text {
+  reply_in_town(seed, earlier, line).cut_text("\n\n").1 else panic("a job follows the bids")
+}
+
+test "a rival takes over a job, and the one that's up for bids is shown afresh" with scenarios {
+  with_game(() => {
+    expect offer_in_town(4, "100\noffer 1\n", "offer 1 150") == [
+      "The bids: You $150, Ox $132, Swift $101.",
+      "Swift takes over job 1.",
+      "You make $91 on it, so your profit stands at -$1.",
+    ]
+
+    expect job_after(4, "", "100").contains("Your extra cost is $120 (")
+    shown = job_after(4, "100\n", "offer 1 150")
+    expect shown.starts_with("--- Job 2 of 12 ---\n")
+      and shown.contains("Your extra cost is $192 (")
+    expect shown.ends_with("Tie order: You, Ox, Swift.\n" + prompt_for(2))
+    for line in ["offer 1", "offer 1 150"] {
+      expect reply_in_town(4, "100\noffer 1 150\n", line) == "Job 1 isn't yours.\n" + prompt_for(2)
+    }
+  })
+}
+
+test "an offered job still counts as yours in the tie order" with scenarios {
+  with_game(() => {
+    expect offer_in_town(4, "100\n", "OFFER 1 $101")[1]
+      == "Swift takes over job 1 by the tie order."
+  })
+}
+
+test "a job that you keep can't be offered again, and the game goes on as before" with scenarios {
+  with_game(() => {
+    expect offer_in_town(4, "100\n", "offer 1 100")
+      == ["The bids: You $100, Ox $132, Swift $101.", "You keep job 1."]
+    expect job_after(4, "100\n", "offer 1 100")
+      == job_after(4, "", "100").replace(prompt_with_offer(2), prompt_for(2))
+
+    kept = "100\noffer 1 100\n"
+    for line in ["offer 1", "offer 1 500"] {
+      expect reply_in_town(4, kept, line) == "Job 1 has been offered already.\n" + prompt_for(2)
+    }
+
+    expect reply_in_town(4, kept, "offer 2 50") == "Job 2 isn't yours.\n" + prompt_for(2)
+    for line in ["offer", "offer 13", "offer 2 -5", "offer 1 pass", "offer 1 2 3"] {
+      expect reply_in_town(4, kept, line) == give_a_job + prompt_for(2)
+    }
+
+    rest = "jobs\nquote 1\n" + "pass\n".repeat(11)
+    expect reply_in_town(4, kept, rest) == reply_in_town(4, "100\n", rest).replace(" offer N,", "")
+  })
+}
+
+test "a handover that spares a rival its fine credits you with it" with scenarios {
+  with_game(() => {
+    expect offer_in_town(30, "0\n0\npass\n", "offer 1 400") == [
+      "The bids: You $400, Ox $114, Swift $139.",
+      "Ox takes over job 1.",
+      "You make $330 on it, so your profit stands at -$94.",
+    ]
+
+    expect reply_in_town(30, "0\n0\npass\noffer 1 400\n", "route swift")
+      .contains("-11:54  unload 3 Chen       0\n")
+  })
+}
+
+test "a rival whose cost is below $0 bids no less than $0" with scenarios {
+  with_game(() => {
+    expect offer_in_town(30, "0\n0\npass\n", "offer 2 0") == [
+      "The bids: You $0, Ox $8, Swift $0.",
+      "Swift takes over job 2 by the tie order.",
+      "You make $298 on it, so your profit stands at -$126.",
+    ]
+  })
+}
+
+test "a taker that loads the job later pays for holding you up" with scenarios {
+  with_game(() => {
+    expect reply_in_town(18, "0\n0\npass\n", "offer 1").starts_with("Without job 1 you save $250 (")
+    expect offer_in_town(18, "0\n0\npass\n", "offer 1 249") == [
+      "The bids: You $249, Ox $243, Swift $307.",
+      "Ox takes over job 1.",
+      "You make $7 on it, so your profit stands at -$387.",
+      "Its new route holds you up, so it pays $62 of your fines.",
+    ]
+
+    route = reply_in_town(18, "0\n0\npass\noffer 1 249\n", "route")
+    expect route.lines()
+      .any(line => line.contains("-13:46  unload 2 ") and line.ends_with("31 min late"))
+  })
+}
+
+test "a rival that can't fit an offered job passes" with scenarios {
+  with_game(() => {
+    opened = offer_in_town(44, "pass\n0\npass\n", "offer 2 150")
+    expect opened[0] == "The bids: You $150, Ox $134, Swift passed."
+    expect opened[2].starts_with("You make $34 on it, ")
+    expect offer_in_town(72, stuck_in_town_72, "offer 2 500")
+      == ["The bids: You $500, Ox passed, Swift passed.", "You keep job 2."]
   })
 }

@@ -4,15 +4,20 @@ import ./commands { Command }
 import ./game { Game, look_alike }
 import ./report
 import ./screens
+import ./town { JobNumber }
 
 // Returns what to print, or none if the player quits.
 pub fn reply(edit game: Game, line: [u8]) -> Text? {
   require not game.is_over()
 
-  // A bid or a pass sells one job, with the bid that was typed. Any other line changes nothing.
+  // A bid or a pass sells one job, and an offer that's allowed puts one up again, with the bid that
+  // was typed. Any other line changes nothing.
   claim match typed(line) {
     some(:bid(amount)) => sells_one(old game, game, amount)
     some(:pass) => sells_one(old game, game, none)
+    some(:offer(number, most))
+      if (old game).market.refusal((old game).market.job(number)) is none =>
+        offers_one(old game, game, number, most)
     else => identical(game, old game)
   }
 
@@ -20,6 +25,7 @@ pub fn reply(edit game: Game, line: [u8]) -> Text? {
   match command {
     :bid(amount) => place_bid(edit game, amount)
     :pass => place_bid(edit game, none)
+    :offer(number, most) => make_offer(edit game, number, most)
     :show(screen) => screens.show(game, screen)
     :quit => none
   }
@@ -32,6 +38,15 @@ spec fn typed(line: [u8]) -> Command? {
 spec fn sells_one(before: Game, after: Game, yours: Bid?) -> Bool {
   after.market.sales.last() is some(sale)
     and after.market.sales == before.market.sales + [sale]
+    and after.market.resales == before.market.resales
+    and sale.bids.you == yours
+}
+
+spec fn offers_one(before: Game, after: Game, number: JobNumber, yours: Bid) -> Bool {
+  after.market.resales.last() is some(sale)
+    and after.market.resales == before.market.resales + [sale]
+    and after.market.sales == before.market.sales
+    and sale.job.number == number
     and sale.bids.you == yours
 }
 
@@ -40,6 +55,15 @@ fn place_bid(edit game: Game, bid: Bid?) -> Text {
   sale = game.bid(bid)
   next = if game.is_over() { report.moving_day(game) } else { screens.next_job(game) }
   screens.opening(before, game, sale) + "\n" + next
+}
+
+fn make_offer(edit game: Game, number: JobNumber, most: Bid) -> Text {
+  job = game.market.job(number)
+  if game.market.refusal(job) is some(reason) { return screens.refused(job, reason) }
+
+  before = game
+  sale = game.farm_out(job, most)
+  screens.offer_opening(before, game, sale) + "\n" + screens.next_job(game)
 }
 
 // Types the same line in two games that differ only in the rivals' secrets. If the bidding goes on,
@@ -59,5 +83,6 @@ pub fn replies_keep_secrets(take a: Game, take b: Game, line: [u8]) -> ProofOnly
 
   prove if goes_on and typed(line) is some(:pass) { first == second }
   prove if goes_on and typed(line) is some(:bid(_)) { first == second }
+  prove if goes_on and typed(line) is some(:offer(_, _)) { first == second }
   proof_only(not goes_on or first == second)
 }

@@ -2,7 +2,7 @@
 import unicode
 import ./auction { tie_order }
 import ./commands { Screen }
-import ./costs { fine_per_minute, highest_rate, lowest_rate }
+import ./costs { fine_per_minute, fines, highest_rate, lowest_rate }
 import ./firms { Firm }
 import ./game { Game, look_alike }
 import ./holdups { Holdup }
@@ -210,20 +210,44 @@ fn holdup_line(holdup: Holdup) -> Text {
 
 // Opens the bids. `before` is the game as it was when they were made.
 pub fn opening(before: Game, after: Game, sale: Sale) -> Text {
-  bids = Firm.all.map(firm => "{firm.title} {sale.bids.of(firm).map(dollars) else "passed"}")
-  var text = "The bids: {bids.join(", ")}.\n{does(sale.winner, "win")} job {sale.job.number}"
-  is_tied = sale.winner.rivals().any(firm => sale.bids.of(firm) == sale.price)
-  text += if is_tied { " by the tie order.\n" } else { ".\n" }
-  owed = after.market.holdups.you - before.market.holdups.you
-  if sale.winner == :you {
-    change = after.profit(:you) - before.profit(:you)
-    text += "You {if change < 0 { "lose" } else { "make" }} {dollars(change.abs())} on it,"
-    text += " so your profit stands at {dollars(after.profit(:you))}.\n"
-  } else if owed > 0 {
-    text += "Its new route holds you up, so it pays {dollars(owed)} of your fines.\n"
+  outcome = if sale.winner == :you {
+    your_gain(before, after)
+  } else {
+    fines_paid(after.market.holdups.you - before.market.holdups.you)
   }
 
-  text
+  opened_bids(sale, does(sale.winner, "win")) + outcome
+}
+
+// Opens the bids for a job that you offered.
+pub fn offer_opening(before: Game, after: Game, sale: Sale) -> Text {
+  if sale.winner == :you { return opened_bids(sale, "You keep") }
+
+  supposed = before.offer(sale.job).day
+  opened_bids(sale, "{sale.winner.title} takes over")
+    + your_gain(before, after)
+    + fines_paid(fines(after.market.day, :you) - fines(supposed, :you))
+}
+
+fn opened_bids(sale: Sale, winner_gets: Str) -> Text {
+  bids = Firm.all.map(firm => "{firm.title} {sale.bids.of(firm).map(dollars) else "passed"}")
+  is_tied = sale.winner.rivals().any(firm => sale.bids.of(firm) == sale.price)
+  "The bids: {bids.join(", ")}.\n{winner_gets} job {sale.job.number}"
+    + if is_tied { " by the tie order.\n" } else { ".\n" }
+}
+
+fn your_gain(before: Game, after: Game) -> Text {
+  change = after.profit(:you) - before.profit(:you)
+  "You {if change < 0 { "lose" } else { "make" }} {dollars(change.abs())} on it,"
+    + " so your profit stands at {dollars(after.profit(:you))}.\n"
+}
+
+fn fines_paid(owed: Int) -> Text {
+  if owed > 0 {
+    "Its new route holds you up, so it pays {dollars(owed)} of your fines.\n"
+  } else {
+    ""
+  }
 }
 
 // Nothing that the player is shown during the bidding depends on the rivals' secrets. main.stet
@@ -240,4 +264,5 @@ pub proof fn screens_keep_secrets(a: Game, b: Game, screen: Screen) {
 pub proof fn opening_keeps_secrets(a: Game, a_after: Game, b: Game, b_after: Game, sale: Sale) {
   require look_alike(a, b, :you), look_alike(a_after, b_after, :you)
   claim opening(a, a_after, sale) == opening(b, b_after, sale)
+  claim offer_opening(a, a_after, sale) == offer_opening(b, b_after, sale)
 }

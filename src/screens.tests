@@ -1,3 +1,4 @@
+import random
 import ./samples { at, bid_of, blocks_apart, day_of, minutes_in, move, number_in }
 import ./town { Town }
 
@@ -133,8 +134,7 @@ fn price_of(text: Str, game: Game) -> Int {
 
 // Reads a printed quote's charge for holding up rivals.
 fn charge_for_holdups(shown: Str) -> Int {
-  (parts, rest) = after(shown, " more miles at ").cut_text(" for holding up rivals")
-  if rest is none { 0 } else { number_in(parts.words().last() else "") }
+  amount_before(after(shown, " more miles at "), " for holding up rivals")
 }
 
 test "each cost on the job list is the one that its quote gives a route for" (
@@ -393,4 +393,76 @@ test "the holdup lines add up to the charge, and agree with the rivals' routes" 
 test "the holdup lines are right in the first towns" {
   wins = List.filled_by(job_count, at => at % 3 == 0)
   expect List.filled_by(60, seed => check_holdups(u64(seed), wins)).sum() >= 10
+}
+
+// Returns the lower of the rivals' sealed bids in an offer, or the most there is if both pass.
+fn offer_to_match(game: Game, job: Job) -> Int {
+  var trial = copy game
+  trial.farm_out(job, Int.max_value()).price
+}
+
+// Returns the amount just before this label in a line, or 0 if the label isn't there.
+fn amount_before(line: Str, label: Str) -> Int {
+  (start, rest) = line.cut_text(label)
+  if rest is none { 0 } else { number_in(start.words().last() else "") }
+}
+
+// Offers the job with a bid near the rivals' lowest, checks what's printed and returns the opening.
+fn check_offer(edit game: Game, job: Job, offset: Offset) -> Text {
+  before = game
+  shown = job_offer(game, job.number)
+  heading = shown.lines()[0]
+  saving = number_in(after(shown, " you save "))
+  fewer = printed_miles(your_route(game)) - printed_miles(shown)
+  own = fewer * game.rates.you + amount_before(heading, " in fines")
+  expect heading.contains("({fewer} fewer miles at ${game.rates.you}")
+  expect not heading.contains(", $0 ")
+  expect own == price_of(your_route(game), game) - price_of(shown, game)
+  expect saving == own + amount_before(heading, " for holding up rivals")
+
+  ties =
+    after(next_job(game), "Tie order: ").trim_suffix(".").split_text(", ").map(each => "{each}")
+  sale = game.farm_out(job, max(min(offer_to_match(game, job), 9999) + offset, 0))
+  lowest = Firm.all.filter(firm => sale.bids.of(firm) == sale.price).map(firm => firm.title)
+  expect ties.first_where(title => lowest.has(title)) == sale.winner.title
+
+  winner = ["You keep", "Ox takes over", "Swift takes over"][Int(sale.winner)]
+  reason = if lowest.size > 1 { " by the tie order" } else { "" }
+  var expected: List<Text> = ["{winner} job {job.number}{reason}."]
+  gain = if sale.winner == :you { 0 } else { saving - sale.price }
+  profit = number_in(after(your_route(before), "Your profit stands at ")) + gain
+  expect number_in(after(your_route(game), "Your profit stands at ")) == profit
+  if sale.winner != :you {
+    change = if gain < 0 { "lose {dollars(-gain)}" } else { "make {dollars(gain)}" }
+    expected.push("You {change} on it, so your profit stands at {dollars(profit)}.")
+    held_up = price_of(your_route(game), game) - price_of(shown, game)
+    if held_up > 0 {
+      expected.push("Its new route holds you up, so it pays {dollars(held_up)} of your fines.")
+    }
+  }
+
+  opened = offer_opening(before, game, sale)
+  expect opened.lines()[1..].join("\n") == expected.join("\n")
+  opened
+}
+
+test "an offer's saving is that of its printed route, and a handover brings you that less the bid" {
+  var openings = ""
+  for seed in 0..100 {
+    var rng = random.new(seed), game = Game.new(u64(seed))
+    for _ in 1..job_count {
+      _ = game.bid(if rng.chance(0.4) { 0 } else { none })
+      offerable = game.market.day.town.jobs.filter(job => game.market.refusal(job) is none)
+      expect prompt(game).contains("offer N") == not offerable.is_empty()
+      job = rng.choice(offerable) else continue
+      if rng.chance(0.4) { openings += check_offer(edit game, job, rng.between(-1, 1)) }
+    }
+  }
+
+  // Each of the rarer wordings was among those checked.
+  for wording in ["You lose ", "You make ", "holds you up", " passed"] {
+    expect openings.contains(wording)
+  }
+
+  expect openings.lines().any(line => line.starts_with("You keep") and line.ends_with("order."))
 }
