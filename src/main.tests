@@ -390,3 +390,19 @@ test "a rival that can't fit an offered job passes" with scenarios {
       == ["The bids: You $500, Ox passed, Swift passed.", "You keep job 2."]
   })
 }
+
+test "the other screens tell of a handover" with scenarios {
+  with_game(() => {
+    expect job_after(4, "100\n", "offer 1 150").contains("(job 1, won by Swift)")
+    handed_over = "100\noffer 1 150\n"
+    expect reply_in_town(4, handed_over, "jobs").lines()[1].ends_with("  Swift took over at $101")
+    expect reply_in_town(4, handed_over, "quote 1")
+      == "Job 1 went to you for $100, and then to Swift for $101.\n" + prompt_for(2)
+    expect reply_in_town(4, handed_over, "route swift").contains("unload 1 Abbott")
+    expect reply_in_town(4, handed_over, "route")
+      == "The wagon stays in its yard at E5.\nYour profit stands at -$1.\n" + prompt_for(2)
+
+    // Swift wins job 1 if you pass, so the map is as though you never had it.
+    expect reply_in_town(4, handed_over, "map") == reply_in_town(4, "pass\n", "map")
+  })
+}

@@ -74,6 +74,11 @@ pub fn Market.sale_of(self, job: Job) -> Sale? { @sales.first_where(sale => sale
 
 pub fn Market.resale_of(self, job: Job) -> Sale? { @resales.first_where(sale => sale.job == job) }
 
+// Returns the job's resale if a rival won it.
+pub fn Market.handover_of(self, job: Job) -> Sale? {
+  @resales.first_where(sale => sale.job == job and sale.winner != :you)
+}
+
 // Returns the firm that has the job now, or none if it's unsold.
 pub fn Market.mover(self, job: Job) -> Firm? {
   claim every firm: Firm { (result == firm) == has_job(@sales, @resales, firm, job) }

@@ -84,6 +84,10 @@ pub fn job_list(game: Game) -> Text {
 }
 
 fn standing(game: Game, job: Job) -> Text {
+  if game.market.handover_of(job) is some(handover) {
+    return "{handover.winner.title} took over at {dollars(handover.price)}"
+  }
+
   if game.market.sale_of(job) is some(sale) {
     return "{sale.winner.title} won at {dollars(sale.price)}"
   }
@@ -118,7 +122,8 @@ pub fn job_quote(game: Game, number: JobNumber) -> Text {
   market = game.market
   job = market.job(number)
   if market.sale_of(job) is some(sale) {
-    return "Job {number} went to {mention(sale.winner)} for {dollars(sale.price)}.\n"
+    later = market.handover_of(job).map(handover => ", and then {sold_to(handover)}") else ""
+    return "Job {number} went {sold_to(sale)}{later}.\n"
   }
 
   var text = describe(market, job)
@@ -132,6 +137,8 @@ pub fn job_quote(game: Game, number: JobNumber) -> Text {
 
   text
 }
+
+fn sold_to(sale: Sale) -> Text { "to {mention(sale.winner)} for {dollars(sale.price)}" }
 
 // Shows what you'd save by handing a job over, and what the rivals are guessed to make of it.
 pub fn job_offer(game: Game, number: JobNumber) -> Text {
@@ -164,7 +171,7 @@ pub fn your_route(game: Game) -> Text {
 }
 
 pub fn map(game: Game) -> Text {
-  yours = game.market.sales.filter(sale => sale.winner == :you).map(sale => sale.job)
+  yours = game.market.day.town.jobs.filter(job => game.market.mover(job) == :you)
   unsold = game.market.unsold()
   street_map(game.next_quote(:you).day, :you, yours + unsold)
     + "This is your route if you win job {unsold[0].number}. + loads a job, and - unloads it.\n"
@@ -181,7 +188,7 @@ fn describe(market: Market, job: Job) -> Text {
   text += " from {address(job.from)} to {address(job.to)},"
   text += " between {clock(job.ready)} and {clock(job.due)}.\n"
   if market.day.town.tenant(job.to) is some(tenant) {
-    mover = market.sale_of(tenant).map(sale => "won by {mention(sale.winner)}") else "not sold yet"
+    mover = market.mover(tenant).map(firm => "won by {mention(firm)}") else "not sold yet"
     text += "{household(tenant)} must leave {address(job.to)} first (job {tenant.number}, {mover}).\n"
   }
 
