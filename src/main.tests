@@ -406,3 +406,27 @@ test "the other screens tell of a handover" with scenarios {
     expect reply_in_town(4, handed_over, "map") == reply_in_town(4, "pass\n", "map")
   })
 }
+
+test "a handover is listed after the true costs, and has a row in the books" with scenarios {
+  with_game(() => {
+    played = run_command("--seed 4", input: "100\noffer 1 150\n" + "pass\n".repeat(11)).stdout
+    lines = (played.cut_text("(* won it):\n").1 else "").lines()
+      .map(line => line.words().list().join(" "))
+    expect lines[1].starts_with("1 Abbott $100 *$192 ")
+    expect lines[13..17] == [
+      "Swift took over job 1 for $101. It saved you $192, and cost Swift $54.",
+      "",
+      "The books You Ox Swift",
+      "Jobs 0 7 5",
+    ]
+
+    expect lines[20..26] == [
+      "Fees $100 $730 $543",
+      "Farmed out -$101 $0 $101",
+      "Driving $0 -$384 -$396",
+      "Late fines $0 $0 -$68",
+      "Holdups $0 $0 $0",
+      "Profit -$1 $346 $180",
+    ]
+  })
+}

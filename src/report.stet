@@ -3,7 +3,7 @@ import unicode
 import ./costs { empty_miles, fine_per_minute, fines, miles, miles_home, minutes_late }
 import ./day { Day, Visit, rooms_aboard }
 import ./firms { Firm }
-import ./game { Game }
+import ./game { Game, Handover }
 import ./town { minutes_per_mile }
 import ./words { address, clock, does, dollars, household, listed }
 
@@ -17,7 +17,7 @@ pub fn moving_day(game: Game) -> Text {
     === MOVING DAY (town {game.seed}) ===
     {diary(game.market.day)}
     What each job would really have cost each firm (* won it):
-    {hindsight(game)}
+    {hindsight(game)}{game.handovers.map(handover_line).join("")}
     {books(game)}
     {verdict(leaders, dollars(game.profit(leaders[0])))}
 
@@ -89,16 +89,29 @@ fn hindsight(game: Game) -> Text {
   unicode.format_table(lines, [:right, :left, :right, :right, :right, :right])
 }
 
+fn handover_line(handover: Handover) -> Text {
+  sale = handover.sale
+  "{sale.winner.title} took over job {sale.job.number} for {dollars(sale.price)}."
+    + " It saved you {dollars(handover.saved)}, and cost {sale.winner.title} {dollars(handover.cost)}.\n"
+}
+
 fn books(game: Game) -> Text {
   market = game.market
   day = market.day
-  lines = [
+  var lines: List<List<Text>> = [
     row("The books", firm => firm.title),
     row("Jobs", firm => "{market.jobs_won().of(firm)}"),
     row("Miles", firm => "{miles(day, firm)}"),
     row("Empty miles", firm => "{empty_miles(day, firm)}"),
     row("Rate per mile", firm => dollars(game.rates.of(firm))),
     row("Fees", firm => dollars(market.fees(firm))),
+  ]
+
+  if not game.handovers.is_empty() {
+    lines.push(row("Farmed out", firm => dollars(market.farmed_out(firm))))
+  }
+
+  lines += [
     row("Driving", firm => dollars(-miles(day, firm) * game.rates.of(firm))),
     row("Late fines", firm => dollars(-fines(day, firm))),
     row("Holdups", firm => dollars(market.holdups.of(firm))),

@@ -1,3 +1,4 @@
+import random
 import ./samples { at, blocks_apart, day_of, minutes_in, move, number_in }
 import ./town { Place, Town }
 
@@ -84,7 +85,7 @@ fn Tally.drive(edit self, to: Place, is_there_by: Int) {
 const yards = ["E5", "C2", "H2"]
 
 // Follows the wagons through a printed diary, and checks the rules of the day from that alone.
-fn follow_diary(text: Str, game: Game) -> List<Tally> {
+fn follow_diary(text: Str, game: Game, movers: [Firm]) -> List<Tally> {
   jobs = game.market.day.town.jobs
   var tallies = yards.map(yard => Tally { place: at(yard) })
   var loaded_at = Map<Int, Int>(), moved_in = Set<Int>()
@@ -96,7 +97,7 @@ fn follow_diary(text: Str, game: Game) -> List<Tally> {
     if verb.starts_with("get") { wagon.drive(at(yards[Int(firm)]), minutes_in(time)) }
     job = jobs.first_where(each => household(each) == family) else continue
     (starts, ends) = (minutes_in(time), minutes_in(time[6..]))
-    expect firm == game.market.sales[job.number - 1].winner and ends - starts == 4 * job.rooms
+    expect firm == movers[job.number - 1] and ends - starts == 4 * job.rooms
     wagon.drive(at(words[5]), starts)
     wagon.free_at = ends
     if verb.starts_with("load") {
@@ -133,7 +134,7 @@ test "the printed day keeps the rules, and each firm's books are those of its ow
   }
 
   text = moving_day(game)
-  tallies = follow_diary(text, game)
+  tallies = follow_diary(text, game, game.market.sales.map(sale => sale.winner))
   expect figures(text, "Miles") == tallies.map(tally => tally.miles)
   expect figures(text, "Empty miles") == tallies.map(tally => tally.empty_miles)
   expect figures(text, "Late fines") == tallies.map(tally => -tally.fines)
@@ -169,4 +170,94 @@ test "the true costs that are printed are each firm's own quotes, and explain it
   expect printed[0] == ["Job", "Family", "Price", "You", "Ox", "Swift"]
   expect printed[1..13].map(words => words.join(" ")) == rows.map(cells => cells.join(" "))
   expect figures(text, "Profit") == profits
+}
+
+// Returns the game after these bids of $0 and passes.
+fn game_after(seed: u64, wins: [Bool]) -> Game {
+  var game = Game.new(seed)
+  for should_win in wins {
+    _ = game.bid(if should_win { 0 } else { none })
+  }
+
+  game
+}
+
+test "the fines that a handover spares a rival, or adds to yours, go under Holdups" {
+  // Swift is spared the $200 fine that it had priced into its bid, and you're credited with that.
+  var game = game_after(30, [true, true, false])
+  expect game.profit(:swift) == -27
+  _ = game.farm_out(game.market.job(1), 400)
+  expect game.profit(:swift) == -27 and figures(books(game), "Holdups") == [200, 0, -200]
+
+  game = game_after(18, [true, true, false])
+  _ = game.farm_out(game.market.job(1), 249)
+  expect game.handovers.map(handover => (handover.saved, handover.cost)) == [(250, 222)]
+  expect figures(books(game), "Holdups") == [62, -62, 0]
+}
+
+test "a taker's cost is printed even if it's below $0" {
+  var game = game_after(30, [true, true, false])
+  _ = game.farm_out(game.market.job(2), 0)
+  expect game.handovers.map(handover_line)
+    == ["Swift took over job 2 for $0. It saved you $298, and cost Swift -$68.\n"]
+  expect figures(books(game), "Farmed out") == [0, 0, 0]
+}
+
+test "after any offers, the printed day keeps the rules, and the printed deals explain each profit" (
+  seed: u64,
+  eagerness: u8,
+) {
+  var rng = random.new(seed), game = Game.new(seed), movers = List<Firm>(), told = List<Text>()
+  var fees = [0, 0, 0], farmed_out = [0, 0, 0]
+  while not game.is_over() {
+    for job in game.market.day.town.jobs.reversed() {
+      if game.market.refusal(job) is not none or rng.below(256) >= eagerness { continue }
+      resale = game.farm_out(job, rng.below(500))
+      if resale.winner == :you { continue }
+      movers[job.number - 1] = resale.winner
+      farmed_out[0] -= resale.price
+      farmed_out[Int(resale.winner)] += resale.price
+      told.push("{resale.winner.title} took over job {job.number} for {dollars(resale.price)}. ")
+    }
+
+    sale = game.bid(if rng.chance(0.5) { 20 } else { none })
+    movers.push(sale.winner)
+    fees[Int(sale.winner)] += sale.price
+  }
+
+  text = moving_day(game)
+  tallies = follow_diary(text, game, movers)
+  expect figures(text, "Miles") == tallies.map(tally => tally.miles)
+  expect figures(text, "Late fines") == tallies.map(tally => -tally.fines)
+  expect figures(text, "Jobs") == Firm.all.map(firm => movers.count(mover => mover == firm))
+  expect figures(text, "Fees") == fees and figures(text, "Holdups").sum() == 0
+  expect if told.is_empty() {
+    not text.contains("Farmed")
+  } else {
+    figures(text, "Farmed") == farmed_out
+  }
+
+  // A profit is the firm's fees, less its starred costs, and then what it made on each handover.
+  var profits = Firm.all.map(firm => fees[Int(firm)] + farmed_out[Int(firm)])
+  printed = (text.cut_text("(* won it):\n").1 else "").cut_text("\n\n").0.lines()
+  for line in printed[1..13] {
+    for column, cell in line.words().list()[3..] {
+      if cell.starts_with("*") { profits[column] -= number_in(cell) }
+    }
+  }
+
+  expect printed.size == 13 + told.size
+  for at, line in printed[13..] {
+    some([_, _, _, saved, _, _, taker, cost]) = line.strip_prefix(told[at])
+        .map(rest => rest.words().list())
+      else panic("the handovers are listed in the order made")
+    profits[0] += number_in(saved.trim_suffix(","))
+    profits[if taker == "Ox" { 1 } else { 2 }] -= number_in(cost)
+  }
+
+  expect figures(text, "Profit") == profits
+  for firm in 0..3 {
+    expect profits[firm] - farmed_out[firm]
+      == ["Fees", "Driving", "Late fines", "Holdups"].sum(title => figures(text, title)[firm])
+  }
 }
