@@ -38,6 +38,29 @@ A tie goes to the firm with the fewest jobs, and then to the first of you, Ox an
 guess your rate per mile from your losing bids, and undercut what they think you'll ask. Ox never
 works at a loss, while Swift gambles on jobs that make later ones cheap.
 
+## Offers
+If a job turns bad, you can offer it to the rivals, once, at any prompt. `offer 1` only looks:
+
+    Without job 1 you save $192 (16 fewer miles at $12), by this route:
+    The wagon stays in its yard at E5.
+    Gossip says it would cost Ox about $126.
+    Gossip says it would cost Swift about $66.
+
+The saving is the miles, and every fine that falls, in a day without that job's two stops. It
+supposes that the job's old home is still emptied at the time now planned.
+
+`offer 1 150` makes the offer. The $150 is your sealed bid, the most that you'll pay:
+
+    The bids: You $150, Ox $132, Swift $101.
+    Swift takes over job 1.
+    You make $91 on it, so your profit stands at -$1.
+
+If your bid wins, you keep the job and pay nothing. If a rival's does, it takes the job over and you
+pay its bid, but you keep your original fee. The taker answers for any fines that it changes by
+loading sooner or later than you would have. A rival passes only if it can't fit the job. Either
+way, you still have your bid for the job that's up, and the gossip learns nothing. At the end, each
+handover is listed after the true costs, and the payments are under "Farmed out" in the books.
+
 ## What's proved
 - The lowest bid wins, with ties settled as above, by the number of jobs that each firm has won.
 - The rivals' bids don't depend on the bid that you make for the same job, or on another firm's

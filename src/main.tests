@@ -430,3 +430,11 @@ test "a handover is listed after the true costs, and has a row in the books" wit
     ]
   })
 }
+
+test "the help explains offers" with scenarios {
+  with_game(() => {
+    help = reply_in_town(1, "", "help")
+    expect help.contains("\n  offer 3  ") and help.contains("\n  offer 3 90  ")
+    expect help.contains("once, at any prompt")
+  })
+}

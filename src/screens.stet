@@ -51,15 +51,20 @@ pub fn help() -> Text {
     open, and unloading waits for the home to be emptied. The fine for finishing
     after the window is ${fine_per_minute} a minute, and a firm that makes another late pays it.
     Your extra cost covers all of that, so you keep whatever you bid above it.
+    You may offer each job that you've won to the rivals, once, at any prompt. Your
+    sealed bid is the most that you'll pay. If it's the lowest, you keep the job.
+    If not, the winner takes it over and you pay its bid, but keep your own fee.
 
-      120       bid $120
-      pass      don't bid on this job
-      jobs      list the jobs, with who won them or what they'd cost you now
-      quote 7   show the route behind job 7's cost
-      route     show the route that you have so far, as does route you
-      route ox  show Ox's route so far, or Swift's with route swift
-      map       draw your route with this job, and the jobs to come
-      quit      leave the game
+      120         bid $120
+      pass        don't bid on this job
+      jobs        list the jobs, with who won them or what they'd cost you now
+      quote 7     show the route behind job 7's cost
+      offer 3     show what you'd save without your job 3
+      offer 3 90  offer job 3 to the rivals, and pay at most $90
+      route       show the route that you have so far, as does route you
+      route ox    show Ox's route so far, or Swift's with route swift
+      map         draw your route with this job, and the jobs to come
+      quit        leave the game
 
     """
 }
