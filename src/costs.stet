@@ -38,6 +38,11 @@ pub fn miles(day: Day, firm: Firm) -> Int {
     miles_between(waypoint(day, firm, leg - 1), waypoint(day, firm, leg))
   })
 
+  // The proof about a handover's profits needs the miles of a day that's only supposed.
+  claim never panics
+  claim terminates
+
+  prove every visit in day.trips.of(firm) { 0 <= visit.miles <= 14 }
   day.trips.of(firm).sum(visit => visit.miles) + miles_home(day, firm)
 }
 

@@ -143,11 +143,7 @@ pub fn run(town: Town, routes: ByFirm<Route>, supposed: Departure? = none) -> Da
 
 // Supposes that the job's stops are gone, and that its old home is still emptied at the same time.
 pub fn Day.without(self, job: Job) -> Day {
-  claim result.town == @town
-  claim every firm: Firm {
-    result.route(firm) == @route(firm).filter(stop => stop.job != job)
-  }
-
+  claim leaves_out(self, result, job)
   claim result.supposed is some(left) and left.job == job and any firm: Firm {
     any visit in @trips.of(firm) {
       visit.stop == Stop { work: :load, job } and visit.ends == left.time
@@ -159,6 +155,14 @@ pub fn Day.without(self, job: Job) -> Day {
   for firm in Firm.all { routes.of(firm).retain(stop => stop.job != job) }
   run(@town, routes, Departure { job, time }) else panic("leaving out a job blocks no wagon")
 }
+
+// Whether the job's stops are gone, and all the others are in the same order.
+pub spec fn leaves_out(before: Day, after: Day, job: Job) -> Bool {
+  after.town == before.town
+    and every firm: Firm { after.route(firm) == other_stops(before.route(firm), job) }
+}
+
+pub spec fn other_stops(route: [Stop], job: Job) -> [Stop] { route.filter(stop => stop.job != job) }
 
 pub spec fn is_set_in(day: Day, town: Town, supposed: Departure?) -> Bool {
   day.town == town and day.supposed == supposed

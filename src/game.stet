@@ -185,26 +185,30 @@ pub fn Game.farm_out(edit self, job: Job, yours: Bid) -> Sale {
   claim @market.sales == (old self).market.sales and @true_costs == old @true_costs
   claim identical(@gossip, old @gossip) and @rates == old @rates
 
-  // If you keep the job, no route changes, and nobody gains or loses a dollar.
+  // If you keep the job, no route changes, and you neither gain nor lose.
   claim if result.winner == :you {
-    @market.day == (old @market).day
-      and @handovers == old @handovers
-      and every firm: Firm { gain(old @market, @market, firm, @rates) == 0 }
+    @market.day == (old @market).day and @handovers == old @handovers
   }
 
-  // Otherwise the taker takes the route that it was quoted, and gains its bid less that quote. You
-  // gain your saving less that bid. The saving and the quote are kept for the end of the day.
+  claim if result.winner == :you { gain(old @market, @market, :you, @rates) == 0 }
+
+  // Otherwise you gain your saving less the winning bid.
+  claim if result.winner != :you {
+    gain(old @market, @market, :you, @rates) == offered.saving(@rates.you) - result.price
+  }
+
+  // The taker takes the route that it was quoted, and gains its bid less that quote. The saving and
+  // the quote are kept for the end of the day.
   claim if result.winner != :you {
     offered.quote(result.winner, @rates.of(result.winner)) is some(found)
       and @market.day == found.day
       and gain(old @market, @market, result.winner, @rates) == result.price - found.cost()
-      and gain(old @market, @market, :you, @rates) == offered.saving(@rates.you) - result.price
       and @handovers
         == old @handovers
           + [Handover { sale: result, saved: offered.saving(@rates.you), cost: found.cost() }]
   }
 
-  // The third firm neither gains nor loses.
+  // A rival that doesn't win neither gains nor loses.
   claim result.winner == :ox or gain(old @market, @market, :ox, @rates) == 0
   claim result.winner == :swift or gain(old @market, @market, :swift, @rates) == 0
 

@@ -1,7 +1,7 @@
 // What every firm can see: the jobs sold so far, and the routes. No firm's rate is kept here.
 import ./auction { Bid, Bids, lowest_bid }
 import ./costs { Rate, fines, miles, same_route_same_miles }
-import ./day { Day, Stop, Work, gets_emptied, gets_loaded, rooms_after }
+import ./day { Day, Stop, Work, gets_emptied, gets_loaded, leaves_out, other_stops, rooms_after }
 import ./firms { ByFirm, Firm }
 import ./offers { Offer }
 import ./quotes { Quote, added_cost, adds_job, all_fines, quote, takes_on }
@@ -195,30 +195,45 @@ pub fn Market.resell(edit self, job: Job, bids: Bids, rates: ByFirm<Rate>) -> Sa
   claim result.bids == bids and result.job == job
   claim @sales == old @sales and @resales == old @resales + [result]
 
-  // If you keep the job, no route changes, and nobody gains or loses a dollar.
-  claim if result.winner == :you {
-    @day == old @day and every firm: Firm { gain(old self, self, firm, rates) == 0 }
+  // If you keep the job, no route changes, and you neither gain nor lose.
+  claim if result.winner == :you { @day == old @day }
+  claim if result.winner == :you { gain(old self, self, :you, rates) == 0 }
+
+  // Otherwise you gain your saving less the winning bid, and the taker gains that bid less its
+  // quote.
+  claim if result.winner != :you {
+    gain(old self, self, :you, rates) == offer.saving(rates.you) - result.price
   }
 
-  // Otherwise you gain your saving less the winning bid, the taker gains that bid less its quote,
-  // and the third firm neither gains nor loses.
   claim if result.winner != :you {
     offer.quote(result.winner, rates.of(result.winner)) is some(found)
       and @day == found.day
-      and gain(old self, self, :you, rates) == offer.saving(rates.you) - result.price
       and gain(old self, self, result.winner, rates) == result.price - found.cost()
   }
 
+  // A rival that doesn't win neither gains nor loses.
   claim result.winner == :ox or gain(old self, self, :ox, rates) == 0
   claim result.winner == :swift or gain(old self, self, :swift, rates) == 0
 
   (winner, price) = lowest_bid(bids, @jobs_won())
   sale = Sale { job, bids, winner, price }
-  if winner == :you {
-    @resales.push(sale)
-    return sale
-  }
+  if winner == :you { @resales.push(sale) } else { @hand_over(sale, rates) }
+  sale
+}
 
+fn Market.hand_over(edit self, sale: Sale, rates: ByFirm<Rate>) {
+  proved require has_won(@sales, :you, sale.job) and not is_sold(@resales, sale.job)
+  proved require sale.winner != :you
+  spec offer = Offer.new(old @day, sale.job)
+  claim @sales == old @sales and @resales == old @resales + [sale]
+  claim gain(old self, self, :you, rates) == offer.saving(rates.you) - sale.price
+  claim offer.quote(sale.winner, rates.of(sale.winner)) is some(found)
+    and @day == found.day
+    and gain(old self, self, sale.winner, rates) == sale.price - found.cost()
+  claim sale.winner == :ox or gain(old self, self, :ox, rates) == 0
+  claim sale.winner == :swift or gain(old self, self, :swift, rates) == 0
+
+  Sale { job, winner, price, .. } = sale
   offered = Offer.new(@day, job)
   taken = offered.quote(winner, rates.of(winner)) else panic("a rival that can't fit a job passes")
 
@@ -226,11 +241,47 @@ pub fn Market.resell(edit self, job: Job, bids: Bids, rates: ByFirm<Rate>) -> Sa
   // for all that changes from there.
   credited = settle_holdups(@holdups, @day, offered.day, :you)
   holdups = settle_holdups(credited, offered.day, taken.day, winner)
+  proof moves_it_instead(self, offered.day, taken.day, sale)
+  proof ends_empty_without(self, offered.day, job)
+  proof still_ends_empty(offered.day, taken.day, winner, job)
+  proof only_two_wagons_change(self, offered.day, taken.day, sale)
+  prove miles(offered.day, winner) returns _
+  prove fines(taken.day, :you) returns _
+  prove taken.cost() == added_cost(offered.day, taken.day, winner, rates.of(winner))
   self = Market { day: taken.day, sales: @sales, resales: @resales + [sale], holdups }
-  sale
+  prove every firm: Firm {
+    @farmed_out(firm)
+      == (old self).farmed_out(firm)
+        + if firm == winner { price } else if firm == :you { -price } else { 0 }
+  }
+
+  prove every firm: Firm {
+    @holdups.of(firm) - fines(@day, firm)
+      == (old @holdups).of(firm)
+        - fines(old @day, firm)
+        - (if firm == :you { all_fines(offered.day) - all_fines(old @day) } else { 0 })
+        - (if firm == winner { all_fines(@day) - all_fines(offered.day) } else { 0 })
+  }
+
+  prove every firm: Firm { @fees(firm) == (old self).fees(firm) }
+  prove if winner == :ox {
+    gain(old self, self, :ox, rates) == price - added_cost(offered.day, @day, :ox, rates.ox)
+  }
+
+  prove if winner == :swift {
+    gain(old self, self, :swift, rates)
+      == price - added_cost(offered.day, @day, :swift, rates.swift)
+  }
+
+  prove offered.saving(rates.you) == added_cost(offered.day, old @day, :you, rates.you)
+  prove gain(old self, self, :you, rates)
+    == added_cost(offered.day, old @day, :you, rates.you) - price
+  prove gain(old self, self, winner, rates)
+    == price - added_cost(offered.day, @day, winner, rates.of(winner))
 }
 
-pub spec fn gain(before: Market, after: Market, firm: Firm, rates: ByFirm<Rate>) -> Int {
+// Returns the change in a firm's profit. Only claims use this.
+pub fn gain(before: Market, after: Market, firm: Firm, rates: ByFirm<Rate>) -> Int {
   after.profit(firm, rates.of(firm)) - before.profit(firm, rates.of(firm))
 }
 

@@ -1,6 +1,6 @@
 // Prices a job that you've won and might hand over. No firm's rate is kept here.
 import ./costs { Rate, fines, miles }
-import ./day { Day }
+import ./day { Day, leaves_out }
 import ./firms { Firm }
 import ./quotes { Quote, added_cost, quote, takes_on }
 import ./town { Job }
@@ -15,7 +15,7 @@ pub type Offer {
 }
 
 pub fn Offer.new(day: Day, job: Job) -> Offer {
-  claim result.job == job and result.day == day.without(job)
+  claim result.job == job and result.day == day.without(job) and leaves_out(day, result.day, job)
 
   // The saving is exactly what the job adds to the supposed day's costs.
   claim every rate: Rate {

@@ -41,6 +41,11 @@ pub fn quote(day: Day, firm: Firm, rate: Rate, job: Job) -> Quote? {
   // There's always a quote for a wagon that ends up empty, if someone empties the job's new home.
   claim if is_free_for(day, firm, job) { result is not none }
 
+  // There's no quote only if no fit can be driven.
+  claim every possible: Day {
+    if takes_on(day, possible, firm, job) { result is not none }
+  }
+
   // No other places for the two stops would be cheaper. `quote_at` says what each would cost.
   claim every load_at in 0..=day.route(firm).size {
     every unload_at in load_at..=day.route(firm).size {
@@ -55,12 +60,19 @@ pub fn quote(day: Day, firm: Firm, rate: Rate, job: Job) -> Quote? {
       every j in i..=stops { is_no_dearer(best, quote_at(day, firm, rate, job, i, j)) }
     }
 
+    invariant best is not none or every i in 0..load_at {
+      every j in i..=stops { not can_fit_at(day, firm, job, i, j) }
+    }
+
     spec best_before = best
     for unload_at in load_at..stops + 1 {
       invariant is_no_dearer(best, best_before)
       invariant every j in load_at..unload_at {
         is_no_dearer(best, quote_at(day, firm, rate, job, load_at, j))
       }
+
+      invariant best is not none
+        or every j in load_at..unload_at { not can_fit_at(day, firm, job, load_at, j) }
 
       candidate = quote_at(day, firm, rate, job, load_at, unload_at) else continue
       if best is some(so_far) and so_far.cost() <= candidate.cost() { continue }
@@ -122,6 +134,13 @@ fn quote_at(day: Day, firm: Firm, rate: Rate, job: Job, load_at: Size, unload_at
     rivals_fines: firm.rivals().sum(rival => fines(changed, rival) - fines(day, rival)),
     holdups: holdups(day, changed, first) + holdups(day, changed, second),
     day: changed,
+  }
+}
+
+spec fn can_fit_at(day: Day, firm: Firm, job: Job, load_at: Int, unload_at: Int) -> Bool {
+  any possible: Day {
+    takes_on(day, possible, firm, job)
+      and adds_job(day.route(firm), possible.route(firm), job, load_at, unload_at)
   }
 }
 

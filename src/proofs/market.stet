@@ -13,10 +13,79 @@ proof fn moves_one_more(market: Market, planned: Day, sale: Sale) {
         []
       }
   } by {
+    next_is_unsold(market)
     if firm == sale.winner {
       adds_work(market.day.route(firm), planned.route(firm), sale.job, job)
     }
   }
+}
+
+proof fn next_is_unsold(market: Market) {
+  require market.sales.size < market.day.town.jobs.size
+
+  spec next = market.day.town.jobs[market.sales.size]
+  claim not is_sold(market.sales, next) and not is_sold(market.resales, next)
+}
+
+// A handover moves the job's two stops to the taker's route, and changes the work on no other job.
+proof fn moves_it_instead(market: Market, supposed: Day, planned: Day, sale: Sale) {
+  require not is_sold(market.resales, sale.job), leaves_out(market.day, supposed, sale.job)
+  require takes_on(supposed, planned, sale.winner, sale.job)
+  claim every firm: Firm, job: Job {
+    work_on(planned.route(firm), job)
+      == if has_job(market.sales, market.resales + [sale], firm, job) {
+        [:load, :unload]
+      } else {
+        []
+      }
+  } by {
+    drops_work(market.day.route(firm), sale.job, job)
+    drops_work(market.day.route(firm), sale.job, sale.job)
+    if firm == sale.winner {
+      adds_work(supposed.route(firm), planned.route(firm), sale.job, job)
+    }
+  }
+}
+
+proof fn drops_work(route: [Stop], dropped: Job, job: Job) {
+  claim work_on(other_stops(route, dropped), job)
+    == if job == dropped { [] } else { work_on(route, job) }
+}
+
+// The offered job is on no rival's route, so only your wagon and the taker's drive anywhere new.
+proof fn only_two_wagons_change(market: Market, supposed: Day, planned: Day, sale: Sale) {
+  require has_won(market.sales, :you, sale.job), not is_sold(market.resales, sale.job)
+  require leaves_out(market.day, supposed, sale.job), sale.winner != :you
+  require takes_on(supposed, planned, sale.winner, sale.job)
+  claim miles(planned, :you) == miles(supposed, :you)
+  claim miles(supposed, sale.winner) == miles(market.day, sale.winner)
+  claim sale.winner == :ox or miles(planned, :ox) == miles(market.day, :ox)
+  claim sale.winner == :swift or miles(planned, :swift) == miles(market.day, :swift)
+
+  drops_nothing(market.day.route(:ox), sale.job)
+  drops_nothing(market.day.route(:swift), sale.job)
+  same_route_same_miles(planned, supposed, :you)
+  same_route_same_miles(supposed, market.day, sale.winner)
+  same_route_same_miles(planned, market.day, if sale.winner == :ox { :swift } else { :ox })
+}
+
+proof fn drops_nothing(route: [Stop], job: Job) {
+  require work_on(route, job).is_empty()
+  claim other_stops(route, job) == route
+}
+
+proof fn ends_empty_without(market: Market, supposed: Day, job: Job) {
+  require leaves_out(market.day, supposed, job)
+  claim every firm: Firm { rooms_after(supposed.trips.of(firm)) == 0 } by {
+    rooms_by_route(market.day, firm)
+    rooms_by_route(supposed, firm)
+    drops_rooms(market.day.route(firm), job)
+  }
+}
+
+proof fn drops_rooms(route: [Stop], job: Job) {
+  claim rooms_on(route) - rooms_on(other_stops(route, job))
+    == job.rooms * work_on(route, job).sum(work => if work == :load { 1 } else { -1 })
 }
 
 proof fn adds_work(before: [Stop], after: [Stop], added: Job, job: Job) {
@@ -87,7 +156,7 @@ proof fn next_home_gets_emptied(market: Market) {
   } by {
     // The town lists a tenant before whoever moves in.
     prove at < market.sales.size
-    spec winner = market.sales[at].winner
+    spec winner = market.mover(tenant) else :you
     prove work_on(market.day.route(winner), tenant) == [:load, :unload]
     has_loading(market.day.route(winner), tenant)
   }
