@@ -111,6 +111,11 @@ pub fn run(town: Town, routes: ByFirm<Route>, supposed: Departure? = none) -> Da
     }
   }
 
+  // The routes of a day can still be driven without one of its jobs.
+  claim every earlier: Day {
+    if earlier.town == town and thins_out(earlier, routes, supposed) { result is not none }
+  }
+
   // It never goes on waiting.
   claim terminates
 
@@ -137,23 +142,56 @@ pub fn run(town: Town, routes: ByFirm<Route>, supposed: Departure? = none) -> Da
     finishes_last_job(day, earlier, routes, firm, job)
   }
 
+  prove every earlier: Day {
+    if earlier.town == town and thins_out(earlier, routes, supposed) {
+      stops_left(day, routes) == 0
+    }
+  } by {
+    finishes_other_jobs(day, earlier, routes)
+  }
+
   if Firm.all.any(firm => day.trips.of(firm).size < routes.of(firm).size) { return none }
   day
 }
 
 // Supposes that the job's stops are gone, and that its old home is still emptied at the same time.
-pub fn Day.without(self, job: Job) -> Day {
-  claim leaves_out(self, result, job)
-  claim result.supposed is some(left) and left.job == job and any firm: Firm {
-    any visit in @trips.of(firm) {
-      visit.stop == Stop { work: :load, job } and visit.ends == left.time
+// Returns none if no wagon loads the job.
+pub fn Day.without(self, job: Job) -> Day? {
+  claim if result is some(day) { leaves_out(self, day, job) }
+  claim if result is some(day) {
+    day.supposed is some(left) and left.job == job and any firm: Firm {
+      any visit in @trips.of(firm) {
+        visit.stop == Stop { work: :load, job } and visit.ends == left.time
+      }
     }
   }
 
-  time = @loaded_at(job) else panic("the job is on a route")
+  // Leaving out a job blocks no wagon.
+  claim if gets_loaded(self, job) and can_leave_out(self, job) { result is not none }
+
+  time = try @loaded_at(job)
   var routes = @routes()
   for firm in Firm.all { routes.of(firm).retain(stop => stop.job != job) }
-  run(@town, routes, Departure { job, time }) else panic("leaving out a job blocks no wagon")
+  prove every firm: Firm { routes.of(firm) == other_stops(@route(firm), job) }
+  run(@town, routes, Departure { job, time })
+}
+
+// Whether the day supposes nothing, and no wagon is ever the fuller for leaving out the job.
+pub spec fn can_leave_out(day: Day, job: Job) -> Bool {
+  day.supposed is none and every firm: Firm {
+    every done in 0..=day.route(firm).size {
+      rooms_on(other_stops(day.route(firm)[..done], job)) <= rooms_on(day.route(firm)[..done])
+    }
+  }
+}
+
+pub spec fn rooms_on(route: [Stop]) -> Int { route.sum(stop => stop.rooms_added()) }
+
+// Whether the routes are those of the day without a job, which is supposed to leave by itself.
+spec fn thins_out(day: Day, routes: ByFirm<Route>, supposed: Departure?) -> Bool {
+  supposed is some(left)
+    and can_leave_out(day, left.job)
+    and every firm: Firm { routes.of(firm) == other_stops(day.route(firm), left.job) }
 }
 
 // Whether the job's stops are gone, and all the others are in the same order.

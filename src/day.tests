@@ -110,7 +110,7 @@ test "without a job, its old home is still emptied at the time that was planned"
   town = Town { jobs: [move(1, "E4", "A1", rooms: 2, ready: 600), move(2, "E3", "E4")] }
   day = day_of(town, "+1 -1 +2 -2")
   expect day.trips.you[0].ends == 608
-  supposed = day.without(town.jobs[0])
+  supposed = day.without(town.jobs[0]) else panic("this job is on a route")
   expect supposed.routes() == routes_in(town, "+2 -2")
   expect supposed.trips.you.map(times) == [(488, 488, 492), (496, 608, 612)]
 }
@@ -132,7 +132,7 @@ test "a random day without one of its jobs runs as it's acted out, and no stop i
       job = loading.stop.job
       [you, ox, swift] = Firm.all.map(firm => day.route(firm).filter(stop => stop.job != job))
         else panic("there are three firms")
-      ends = ends_in(day.without(job))
+      ends = ends_in(day.without(job) else panic("this job is on a route"))
       expect ends == act_out(town, ByFirm { you, ox, swift }, (job.from, loading.ends))
       planned = visits.filter(visit => visit.stop.job != job)
       for at, time in ends[0] + ends[1] + ends[2] { expect time <= planned[at].ends }

@@ -95,7 +95,7 @@ fn model_cost(supposed: Day, job: Job, firm: Firm, rate: Int) -> Int? {
 }
 
 fn model_bid(game: Game, job: Job, firm: Firm, other: Firm, margin: Int) -> Int? {
-  supposed = game.market.day.without(job)
+  supposed = game.offer(job).day
   cost = try model_cost(supposed, job, firm, game.rates.of(firm))
   your_rate = game.gossip.rate(:you)
   var guesses: List<Int> = [
@@ -125,7 +125,7 @@ test "in an offer, the rivals bid as a plain model does, and the profits move as
 
         var gains = ByFirm { you: 0, ox: 0, swift: 0 }
         if sale.winner != :you {
-          supposed = before.market.day.without(job)
+          supposed = before.offer(job).day
           rate = game.rates.you
           saved = bill(before.market.day, :you, rate) - bill(supposed, :you, rate)
           cost = model_cost(supposed, job, sale.winner, game.rates.of(sale.winner))

@@ -1,7 +1,10 @@
 // What every firm can see: the jobs sold so far, and the routes. No firm's rate is kept here.
 import ./auction { Bid, Bids, lowest_bid }
 import ./costs { Rate, fines, miles, same_route_same_miles }
-import ./day { Day, Stop, Work, gets_emptied, gets_loaded, leaves_out, other_stops, rooms_after }
+import ./day {
+  Day, Stop, Work, can_leave_out, gets_emptied, gets_loaded, leaves_out, other_stops, rooms_after,
+  rooms_on,
+}
 import ./firms { ByFirm, Firm }
 import ./offers { Offer }
 import ./quotes { Quote, added_cost, adds_job, all_fines, quote, takes_on }
@@ -184,6 +187,25 @@ pub fn Market.refusal(self, job: Job) -> Refusal? {
 
   if @mover(job) != :you { return :not_yours }
   if @resale_of(job) is not none { :offered_already } else { none }
+}
+
+// Whatever has been sold and handed over, any job that you may offer has a supposed day.
+pub proof fn offered_job_comes_off(market: Market, job: Job) {
+  require market.refusal(job) is none
+  claim market.day.without(job) is not none
+
+  has_loading(market.day.route(:you), job)
+  prove gets_loaded(market.day, job)
+  prove every firm: Firm {
+    every done in 0..=market.day.route(firm).size {
+      rooms_on(other_stops(market.day.route(firm)[..done], job))
+        <= rooms_on(market.day.route(firm)[..done])
+    }
+  } by {
+    never_lightens(market.day.route(firm), job, done)
+  }
+
+  prove can_leave_out(market.day, job)
 }
 
 // Gives a job that you offer to the lowest bidder. A rival takes the route that it was quoted, and

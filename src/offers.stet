@@ -15,7 +15,7 @@ pub type Offer {
 }
 
 pub fn Offer.new(day: Day, job: Job) -> Offer {
-  claim result.job == job and result.day == day.without(job) and leaves_out(day, result.day, job)
+  claim result.job == job and day.without(job) == result.day and leaves_out(day, result.day, job)
 
   // The saving is exactly what the job adds to the supposed day's costs.
   claim every rate: Rate {
@@ -26,7 +26,7 @@ pub fn Offer.new(day: Day, job: Job) -> Offer {
   claim result.fewer_miles == miles(day, :you) - miles(result.day, :you)
   claim result.own_fines == fines(day, :you) - fines(result.day, :you)
 
-  supposed = day.without(job)
+  supposed = day.without(job) else panic("a job that you've won can be left out")
   Offer {
     job,
     fewer_miles: miles(day, :you) - miles(supposed, :you),

@@ -88,3 +88,81 @@ proof fn same_stops_same_rooms(a: [Visit], b: [Visit]) {
   require a.size == b.size, every i, visit in a { visit.stop == b[i].stop }
   claim rooms_after(a) == rooms_after(b)
 }
+
+// Without a job, the wagons still get through all their other stops.
+proof fn finishes_other_jobs(stuck: Day, earlier: Day, routes: ByFirm<Route>) {
+  require stuck.town == earlier.town, thins_out(earlier, routes, stuck.supposed)
+  require follows(stuck, routes), is_stuck(stuck, routes)
+  claim stops_left(stuck, routes) == 0
+
+  if stuck.supposed is some(left) {
+    prove every firm: Firm { stuck.trips.of(firm).size >= routes.of(firm).size } by {
+      if earlier.trips.of(firm).size > 0 {
+        makes_other_visit(stuck, earlier, routes, left.job, firm, earlier.trips.of(firm).size - 1)
+      }
+    }
+  }
+}
+
+// This is the induction of `makes_visit`, on the times of the day that had the job.
+proof fn makes_other_visit(
+  stuck: Day,
+  earlier: Day,
+  routes: ByFirm<Route>,
+  job: Job,
+  firm: Firm,
+  at: Int,
+) {
+  require stuck.town == earlier.town,
+    stuck.supposed?.job == job,
+    thins_out(earlier, routes, stuck.supposed)
+  require follows(stuck, routes), is_stuck(stuck, routes), 0 <= at < earlier.trips.of(firm).size
+  claim other_stops(earlier.route(firm)[..at + 1], job).size <= stuck.trips.of(firm).size
+  decreases earlier.trips.of(firm)[at].starts
+
+  spec route = earlier.route(firm)
+  spec visit = earlier.trips.of(firm)[at]
+  spec done = other_stops(route[..at], job)
+  if at > 0 { makes_other_visit(stuck, earlier, routes, job, firm, at - 1) }
+  keeps_place(route, job, at)
+  if visit.stop.job != job and stuck.trips.of(firm).size == done.size {
+    prove every other: Firm {
+      every i, prior in earlier.trips.of(other) {
+        if prior.ends <= visit.starts and prior.stop.job != job {
+          any made in stuck.trips.of(other) { made.stop == prior.stop }
+        }
+      }
+    } by {
+      makes_other_visit(stuck, earlier, routes, job, other, i)
+      keeps_place(earlier.route(other), job, i)
+      prove stuck.trips.of(other)[other_stops(earlier.route(other)[..i], job).size].stop
+        == prior.stop
+    }
+
+    prove visit.stop.work == :load or gets_emptied(stuck, visit.stop.job.to)
+    rooms_by_stops(stuck.trips.of(firm), done)
+    rooms_by_stops(earlier.trips.of(firm)[..at + 1], route[..at + 1])
+    prove rooms_after(earlier.trips.of(firm)[..at + 1]) <= wagon_capacity
+    prove rooms_on(done) + visit.stop.rooms_added() == rooms_on(other_stops(route[..at + 1], job))
+    prove can_make(stuck, firm, visit.stop)
+  }
+}
+
+// Says where the stop at this position goes when the job's stops are left out.
+proof fn keeps_place(route: [Stop], job: Job, at: Int) {
+  require 0 <= at < route.size
+
+  spec done = other_stops(route[..at], job)
+  claim other_stops(route[..at + 1], job)
+    == if route[at].job == job { done } else { done + [route[at]] }
+  claim other_stops(route, job)
+    == other_stops(route[..at + 1], job) + other_stops(route[at + 1..], job)
+
+  prove route == route[..at + 1] + route[at + 1..]
+  prove route[..at + 1] == route[..at] + [route[at]]
+}
+
+proof fn rooms_by_stops(trip: [Visit], route: [Stop]) {
+  require trip.size == route.size, every i, visit in trip { visit.stop == route[i] }
+  claim rooms_after(trip) == rooms_on(route)
+}

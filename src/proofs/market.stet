@@ -116,6 +116,20 @@ proof fn work_joins(a: [Stop], b: [Stop], job: Job) {
   claim work_on(a + b, job) == work_on(a, job) + work_on(b, job)
 }
 
+// A job is loaded before it's unloaded, so at no point does it make its wagon any emptier.
+proof fn never_lightens(route: [Stop], job: Job, done: Int) {
+  require work_on(route, job).is_empty() or work_on(route, job) == [:load, :unload]
+  require 0 <= done <= route.size
+  claim rooms_on(other_stops(route[..done], job)) <= rooms_on(route[..done])
+
+  prove route == route[..done] + route[done..]
+
+  work_joins(route[..done], route[done..], job)
+  drops_rooms(route[..done], job)
+  spec work = work_on(route[..done], job)
+  prove work.is_empty() or work == [:load] or work == [:load, :unload]
+}
+
 // A job's unloading takes off what its loading put on.
 proof fn still_ends_empty(before: Day, after: Day, winner: Firm, job: Job) {
   require takes_on(before, after, winner, job)
@@ -132,8 +146,6 @@ proof fn still_ends_empty(before: Day, after: Day, winner: Firm, job: Job) {
     }
   }
 }
-
-spec fn rooms_on(route: [Stop]) -> Int { route.sum(stop => stop.rooms_added()) }
 
 proof fn adds_no_rooms(before: [Stop], after: [Stop], job: Job, load_at: Int, unload_at: Int) {
   require adds_job(before, after, job, load_at, unload_at)
