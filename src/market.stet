@@ -243,6 +243,7 @@ pub fn Market.resell(edit self, job: Job, bids: Bids, rates: ByFirm<Rate>) -> Sa
   sale
 }
 
+// Moves the job from your route to the winner's, by way of the supposed day.
 fn Market.hand_over(edit self, sale: Sale, rates: ByFirm<Rate>) {
   proved require has_won(@sales, :you, sale.job) and not is_sold(@resales, sale.job)
   proved require sale.winner != :you
@@ -286,16 +287,6 @@ fn Market.hand_over(edit self, sale: Sale, rates: ByFirm<Rate>) {
   }
 
   prove every firm: Firm { @fees(firm) == (old self).fees(firm) }
-  prove if winner == :ox {
-    gain(old self, self, :ox, rates) == price - added_cost(offered.day, @day, :ox, rates.ox)
-  }
-
-  prove if winner == :swift {
-    gain(old self, self, :swift, rates)
-      == price - added_cost(offered.day, @day, :swift, rates.swift)
-  }
-
-  prove offered.saving(rates.you) == added_cost(offered.day, old @day, :you, rates.you)
   prove gain(old self, self, :you, rates)
     == added_cost(offered.day, old @day, :you, rates.you) - price
   prove gain(old self, self, winner, rates)

@@ -41,6 +41,8 @@ pub fn Offer.saving(self, rate: Rate) -> Int { @fewer_miles * rate + @own_fines 
 // Fits the job into a rival's route in the supposed day. The rival really loads it, sooner or later
 // than you would have, so any firm's fines may rise or fall.
 pub fn Offer.quote(self, firm: Firm, rate: Rate) -> Quote? {
+  // It's the cheapest fit at this rate.
+  claim result == quote(@day, firm, rate, @job)
   claim if result is some(found) {
     found.cost() == added_cost(@day, found.day, firm, rate)
       and takes_on(@day, found.day, firm, @job)

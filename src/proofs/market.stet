@@ -1,4 +1,4 @@
-// Why every household is moved once, by the firm that won its job, and the next job always fits.
+// Why every household is moved once, by the firm that won it last, and the next job always fits.
 part of market
 
 // A sale adds the job's two stops to the winner's route, and changes the work on no other job.
