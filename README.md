@@ -62,23 +62,27 @@ way, you still have your bid for the job that's up, and the gossip learns nothin
 handover is listed after the true costs, and the payments are under "Farmed out" in the books.
 
 ## What's proved
-- The lowest bid wins, with ties settled as above, by the number of jobs that each firm has won.
+- The lowest bid wins, with ties settled as above, by the number of jobs that each firm has. A job
+  that's on offer still counts as yours.
 - The rivals' bids don't depend on the bid that you make for the same job, or on another firm's
-  secret rate or margin, beyond what its earlier bids and its route have given away.
+  secret rate or margin, beyond what its earlier bids and its route have given away. That goes for
+  offers too.
 - Nor do the greeting, the prompts or the reply to any line that leaves the bidding going depend on
   the rivals' secrets or the town's number, beyond their opened bids and their routes. The gossip
   hears each job's opened bids, and learns only from those and the routes. A pass or a win doesn't
-  change its guess.
+  change its guess, and nor does an offer.
 - A game prints nothing but its greeting, prompts, replies and the farewell that gives the town's
   number. No line is answered after the farewell.
-- Answering a line changes the game only if it's read as a bid or a pass, and then one job is sold.
+- Answering a line changes the game only if it's read as a bid or a pass, and then one job is sold,
+  or as an offer with an amount. You can offer just the jobs that you've won, and each only once.
 - The books are opened only when the bidding is over.
 - In every timetable, quoted or run, no wagon carries more than it holds, and none starts to unload
   until the household that lived in that home has been loaded. Each drive and stop takes its full
-  time, and no loading starts before its window.
-- The job that's up for bids fits every firm's route, whoever won the earlier ones. The bidding ends
-  only when every job is sold, and each household is then loaded once and unloaded once, by the
-  firm that won it.
+  time, and no loading starts before its window. The same holds of the day that a saving supposes,
+  except that the offered job's household leaves by itself, at the time now planned.
+- The job that's up for bids fits every firm's route, whoever won or took over the earlier ones. The
+  bidding ends only when every job is sold, and each household is then loaded once and unloaded
+  once, by the firm that won it, or else took it over.
 - Wagons never wait for each other forever, and routes are refused only if no timetable could
   follow them.
 - A quote is exactly what its timetable adds in miles and fines. Miles are counted from the yard
@@ -89,7 +93,15 @@ handover is listed after the true costs, and the payments are under "Farmed out"
 - Every firm's profit starts at $0. The winner takes the timetable that it was quoted. Its profit
   changes by its bid less that quote, at its own rate, and nobody else's changes. The best profit
   takes the day.
-- The true costs that are kept for the end are each firm's own quotes.
+- Any job that you may offer can be left out of the day, with all other stops in the same order. Your
+  saving is exactly the miles and fines by which the two days differ. A rival's cost is its quote in
+  that supposed day, and it passes only if no fit can be driven.
+- A handover changes your profit by that saving less the winning bid, the taker's by that bid less
+  its cost, and the third firm's not at all. The taker takes the timetable that it was quoted. If
+  you keep the job, no route or profit changes.
+- No rival is ever the worse for an offer, and nor are you if you bid no more than your saving.
+- The true costs that are kept for the end are each firm's own quotes, and for a handover, your
+  saving and the taker's quote.
 - Ox always bids more than a job costs it.
 
 The proofs about secrets cover any command or mistake that's added later. They don't stop you from
@@ -103,15 +115,20 @@ rule out a panic from an overflow or an index that's out of range.
   route from its addresses and times, and compare it with the quote and the job list. They follow
   the printed diary to check the rules of the day and each firm's books, and check the tie order,
   the savings and the true costs that are shown.
-- That each holdup is printed, with the right firm, job and times, and that no quote lowers a rival's
-  fine. The tests add up the printed lines, and compare them with the rivals' printed routes before
-  and after a win.
+- That offers are printed rightly. The tests price the printed route without the job, and compare it
+  with the saving, the profit and any fines that the taker is said to pay. After random handovers,
+  they follow the diary and add up the books. The job list, `quote` and the map have examples.
+- The amount that a rival bids in an offer, which is compared with a plain model over 200 games.
+- That each holdup is printed, with the right firm, job and times, and that no quote of yours lowers
+  a rival's fine. The tests add up the printed lines, and compare them with the rivals' printed
+  routes before and after a win.
 - The distance between two corners, and that a loading is at the old home and an unloading at the
   new one. The proofs about times, quotes and profits rely on both.
 - The counting of empty miles, and that a wagon's limit is 8 rooms.
 - That a random town's number is one of too many to guess from its jobs.
-- That stops happen as early as they can, which the cheapest quote relies on. Random routes are
-  compared with a model that acts out each minute.
+- That stops happen as early as they can, which the cheapest quote and the saving rely on. Random
+  routes, with and without one of their jobs, are compared with a model that acts out each minute.
+  In those tests, leaving out a job never makes a stop later, so no saving is below $0.
 - What the gossip makes of a bid, the rivals' strength, the commands and the map.
 
 ## What's checked as it runs
