@@ -93,9 +93,9 @@ handover is listed after the true costs, and the payments are under "Farmed out"
 - Every firm's profit starts at $0. The winner takes the timetable that it was quoted. Its profit
   changes by its bid less that quote, at its own rate, and nobody else's changes. The best profit
   takes the day.
-- Any job that you may offer can be left out of the day, with all other stops in the same order. Your
-  saving is exactly the miles and fines by which the two days differ. A rival's cost is its quote in
-  that supposed day, and it passes only if no fit can be driven.
+- Any job that you may offer can be left out of the day, with all other stops in the same order.
+  Your saving is exactly the miles and fines by which the two days differ. A rival's cost is its
+  quote in that supposed day, and it passes only if no fit can be driven.
 - A handover changes your profit by that saving less the winning bid, the taker's by that bid less
   its cost, and the third firm's not at all. The taker takes the timetable that it was quoted. If
   you keep the job, no route or profit changes.

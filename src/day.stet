@@ -172,7 +172,6 @@ pub fn Day.without(self, job: Job) -> Day? {
   time = try @loaded_at(job)
   var routes = @routes()
   for firm in Firm.all { routes.of(firm).retain(stop => stop.job != job) }
-  prove every firm: Firm { routes.of(firm) == other_stops(@route(firm), job) }
   run(@town, routes, Departure { job, time })
 }
 

@@ -195,7 +195,6 @@ pub proof fn offered_job_comes_off(market: Market, job: Job) {
   claim market.day.without(job) is not none
 
   has_loading(market.day.route(:you), job)
-  prove gets_loaded(market.day, job)
   prove every firm: Firm {
     every done in 0..=market.day.route(firm).size {
       rooms_on(other_stops(market.day.route(firm)[..done], job))
@@ -204,8 +203,6 @@ pub proof fn offered_job_comes_off(market: Market, job: Job) {
   } by {
     never_lightens(market.day.route(firm), job, done)
   }
-
-  prove can_leave_out(market.day, job)
 }
 
 // Gives a job that you offer to the lowest bidder. A rival takes the route that it was quoted, and
@@ -272,12 +269,7 @@ fn Market.hand_over(edit self, sale: Sale, rates: ByFirm<Rate>) {
   prove fines(taken.day, :you) returns _
   prove taken.cost() == added_cost(offered.day, taken.day, winner, rates.of(winner))
   self = Market { day: taken.day, sales: @sales, resales: @resales + [sale], holdups }
-  prove every firm: Firm {
-    @farmed_out(firm)
-      == (old self).farmed_out(firm)
-        + if firm == winner { price } else if firm == :you { -price } else { 0 }
-  }
-
+  proof pays_the_taker(old self, self, sale)
   prove every firm: Firm {
     @holdups.of(firm) - fines(@day, firm)
       == (old @holdups).of(firm)

@@ -157,9 +157,6 @@ proof fn keeps_place(route: [Stop], job: Job, at: Int) {
     == if route[at].job == job { done } else { done + [route[at]] }
   claim other_stops(route, job)
     == other_stops(route[..at + 1], job) + other_stops(route[at + 1..], job)
-
-  prove route == route[..at + 1] + route[at + 1..]
-  prove route[..at + 1] == route[..at] + [route[at]]
 }
 
 proof fn rooms_by_stops(trip: [Visit], route: [Stop]) {

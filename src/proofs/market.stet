@@ -69,6 +69,14 @@ proof fn only_two_wagons_change(market: Market, supposed: Day, planned: Day, sal
   same_route_same_miles(planned, market.day, if sale.winner == :ox { :swift } else { :ox })
 }
 
+proof fn pays_the_taker(before: Market, after: Market, sale: Sale) {
+  require after.resales == before.resales + [sale], sale.winner != :you
+  claim after.farmed_out(:you) == before.farmed_out(:you) - sale.price
+  claim after.farmed_out(sale.winner) == before.farmed_out(sale.winner) + sale.price
+  claim sale.winner == :ox or after.farmed_out(:ox) == before.farmed_out(:ox)
+  claim sale.winner == :swift or after.farmed_out(:swift) == before.farmed_out(:swift)
+}
+
 proof fn drops_nothing(route: [Stop], job: Job) {
   require work_on(route, job).is_empty()
   claim other_stops(route, job) == route
@@ -122,9 +130,6 @@ proof fn never_lightens(route: [Stop], job: Job, done: Int) {
   require 0 <= done <= route.size
   claim rooms_on(other_stops(route[..done], job)) <= rooms_on(route[..done])
 
-  prove route == route[..done] + route[done..]
-
-  work_joins(route[..done], route[done..], job)
   drops_rooms(route[..done], job)
   spec work = work_on(route[..done], job)
   prove work.is_empty() or work == [:load] or work == [:load, :unload]
