@@ -1,7 +1,10 @@
 # Notes
 
 ## Open questions about the spec
-None.
+- Is a guess at the rivals' profits good enough for `score`? The ticket asks for what each firm
+  "stands to make", but a rival's true profit, beside its takings and miles, gives away its rate,
+  which rule 2 forbids. So a rival's miles are priced at the gossip's rate, and the firm at the top
+  may not be the true leader. To show the true figures, the owner would have to give up rule 2.
 
 ## Rules that must always hold
 1. The lowest bid wins. A tie goes to the firm with the fewest jobs, and then to the one listed first.
@@ -19,6 +22,8 @@ None.
 7. A quote's holdup lines add up to exactly its charge for holding up rivals.
 8. A handover changes my profit by exactly the saving shown less the winning bid, the taker's by that
    bid less its cost, and the third firm's not at all.
+9. Looking at the score changes nothing, however often I do it.
+10. My own profit in the score is always the one that `route` gives at that moment.
 
 ## Other rules
 - The town is a grid of 10 by 6 corners, a mile apart. Wagons leave their yards at 08:00 at the
@@ -26,8 +31,13 @@ None.
 - There's no curfew, since fines are deterrent enough. After midnight the clock counts on, as in 24:22.
 - A job is 1 to 6 rooms, and is never split. It's late if its unloading ends after its window.
 - A home is empty once its household's loading has ended.
-- Every route is public. All three bids are opened after each job. The rivals' rates and profits are
-  shown only at the end.
+- Every route is public. All three bids are opened after each job. The rivals' rates and true
+  profits are shown only at the end.
+- In the score, a rival's profit is as in the books, with its fines and holdups, but with its miles
+  at the gossip's rate. The rows are ranked by the profits shown. Once a rival has miles to drive, a
+  line after the table says that the rivals' profits are guesses.
+- The score's heading counts the jobs sold, so an offer doesn't add to it. No prompt follows the last
+  sale, so there's no score after 12 jobs.
 - `route` or `r` takes `you`, `ox` or `swift`, in capitals or not. Any other single word gets "Give
   the name of a firm, as in: route ox".
 - A bid is a whole number of dollars from 0 up, and may be below cost. The rivals never pass at a
