@@ -6,7 +6,7 @@ import ./town { JobNumber }
 pub type Command = bid(Bid) | pass | offer(JobNumber, Bid) | show(Screen) | quit
 
 // What the player can look at before bidding.
-pub type Screen = jobs | quote(JobNumber) | offer(JobNumber) | route(Firm) | map | help
+pub type Screen = jobs | quote(JobNumber) | offer(JobNumber) | route(Firm) | map | score | help
 
 pub table Mistake | message: Str {
   unknown         | "Type a bid in dollars, or pass. For the other commands, type help."
@@ -30,6 +30,7 @@ pub fn parse(line: [u8]) -> Command {
     ["route" | "r"] => :show(:route(:you))
     ["route" | "r", name] => :show(:route(Firm.from_name(name) else fail Mistake.bad_firm))
     ["map" | "m"] => :show(:map)
+    ["score" | "s"] => :show(:score)
     ["help" | "h" | "?"] => :show(:help)
     ["quit"] => :quit
     ["bid", amount] => :bid(parse_bid(amount))

@@ -28,6 +28,7 @@ test "each command is read by its name or its short form" {
   expect parse(each("jobs", "j")) == :show(:jobs)
   expect parse(each("route", "r")) == :show(:route(:you))
   expect parse(each("map", "m")) == :show(:map)
+  expect parse(each("score", "s", "SCORE", " S ")) == :show(:score)
   expect parse(each("help", "h", "?")) == :show(:help)
 }
 

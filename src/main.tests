@@ -24,8 +24,10 @@ test "no number that's shown during the bidding replays a random game's sealed b
     with scenarios {
   with_game(() => {
     passes = "pass\n".repeat(12)
-    played =
-      run_command("", input: "help\njobs\nquote 2\nroute\nr ox\nr swift\nmap\n" + passes).stdout
+    played = run_command(
+      "",
+      input: "help\njobs\nquote 2\nroute\nr ox\nr swift\nmap\nscore\n" + passes,
+    ).stdout
     bidding = played.cut_text("=== MOVING DAY").0
     expect opened_bids(bidding).size == 12
     for number in Set.of(numbers_in(bidding)) {
@@ -119,6 +121,7 @@ test "a whole game prints the screens that are asked for, and opens the books la
       ("route ox", "Ox's route:\n" + timetable(game.market.day, :ox)),
       ("r swift", "Swift's route:\n" + timetable(game.market.day, :swift)),
       ("map", screens.map(game)),
+      ("score", screens.score(game)),
       ("help", screens.help()),
     ] + mistakes {
       input += "{line}\n"
@@ -160,6 +163,8 @@ test "a tie of all three firms is written as a list" with scenarios {
 const mistakes: List<(Text, Text)> = [
   ("oops", "Type a bid in dollars, or pass. For the other commands, type help.\n"),
   ("", "Type a bid in dollars, or pass. For the other commands, type help.\n"),
+  ("score ox", "Type a bid in dollars, or pass. For the other commands, type help.\n"),
+  ("s 1", "Type a bid in dollars, or pass. For the other commands, type help.\n"),
   ("-4", "A bid is a whole number of dollars, 0 or more.\n"),
   ("9".repeat(30), "That's more money than there is. To stay out of this one, type pass.\n"),
   ("quote 13", "Give the number of a job on the list, as in: quote 7\n"),
@@ -436,5 +441,60 @@ test "the help explains offers" with scenarios {
     help = reply_in_town(1, "", "help")
     expect help.contains("\n  offer 3  ") and help.contains("\n  offer 3 90  ")
     expect help.contains("once, at any prompt")
+  })
+}
+
+test "the score is a table with the best profit first, and the same job's prompt follows"
+    with scenarios {
+  table_of_town_4 = """
+    The score after 1 of 12 jobs:
+    Firm   Jobs  Miles  Takings  Profit
+    Ox        0      0       $0      $0
+    Swift     0      0       $0      $0
+    You       1     16     $100    -$92
+
+    """
+  with_game(() => {
+    expect reply_in_town(4, "100\n", "score") == table_of_town_4 + prompt_with_offer(2)
+    expect reply_in_town(4, "100\noffer 1 100\n", "s") == table_of_town_4 + prompt_for(2)
+  })
+}
+
+// Returns the score's heading and its three rows, with one space between the cells.
+fn score_in_town(seed: u64, earlier: Str, line: Str) -> List<Text> {
+  lines = reply_in_town(seed, earlier, line).lines().map(each => each.words().list().join(" "))
+  [lines[0]] + lines[2..5]
+}
+
+test "of equal profits in the score, yours comes first" with scenarios {
+  idle: List<Text> = ["Ox 0 0 $0 $0", "Swift 0 0 $0 $0"]
+  with_game(() => {
+    expect score_in_town(4, "", "score")
+      == ["The score after 0 of 12 jobs:", "You 0 0 $0 $0"] + idle
+    expect score_in_town(18, "250\n", "S")[1..] == ["You 1 18 $250 $106"] + idle
+    expect score_in_town(18, "144\n", "S")[1..] == ["You 1 18 $144 $0"] + idle
+  })
+}
+
+test "your profit in the score is net of your fines" with scenarios {
+  with_game(() => {
+    expect score_in_town(30, "0\n0\n", "SCORE")[3] == "You 2 30 $0 -$424"
+    shown = score_in_town(18, "0\n".repeat(11), "score")
+    expect shown[0] == "The score after 11 of 12 jobs:" and shown[3] == "You 11 104 $0 -$4,614"
+  })
+}
+
+// Swift really makes $47 here, which would tell you that it pays $9 a mile.
+test "the score guesses a rival's profit, and says so" with scenarios {
+  with_game(() => {
+    expect reply_in_town(4, "100\noffer 1 150\n", "score") == """
+      The score after 1 of 12 jobs:
+      Firm   Jobs  Miles  Takings  Profit
+      Swift     1      6     $101     $35
+      Ox        0      0       $0      $0
+      You       0      0      -$1     -$1
+      The rivals' profits are guesses from the gossip, since their rates are secret.
+      {prompt_for(2)}
+      """
   })
 }

@@ -9,6 +9,7 @@ import ./holdups { Holdup }
 import ./market { Market, Refusal, Sale }
 import ./quotes { Quote, quote }
 import ./rivals { savings }
+import ./standings { standings }
 import ./street_map { street_map }
 import ./timetable { timetable }
 import ./town { Job, JobNumber, job_count, minutes_per_mile, minutes_per_room, wagon_capacity }
@@ -37,6 +38,7 @@ pub fn show(game: Game, screen: Screen) -> Text {
     :route(:you) => your_route(game)
     :route(rival) => "{rival.title}'s route:\n" + timetable(game.market.day, rival)
     :map => map(game)
+    :score => score(game)
     :help => help()
   }
 }
@@ -180,6 +182,28 @@ pub fn map(game: Game) -> Text {
   unsold = game.market.unsold()
   street_map(game.next_quote(:you).day, :you, yours + unsold)
     + "This is your route if you win job {unsold[0].number}. + loads a job, and - unloads it.\n"
+}
+
+pub fn score(game: Game) -> Text {
+  rows = standings(game)
+  var lines: List<List<Text>> = [["Firm", "Jobs", "Miles", "Takings", "Profit"]]
+  for row in rows {
+    lines.push([
+      row.firm.title,
+      "{row.jobs}",
+      "{row.miles}",
+      dollars(row.takings),
+      dollars(row.profit),
+    ])
+  }
+
+  var text = "The score after {game.market.sales.size} of {job_count} jobs:\n"
+  text += unicode.format_table(lines, [:left, :right, :right, :right, :right])
+  if rows.any(row => row.firm != :you and row.miles > 0) {
+    text += "The rivals' profits are guesses from the gossip, since their rates are secret.\n"
+  }
+
+  text
 }
 
 pub fn prompt(game: Game) -> Text {
