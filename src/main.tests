@@ -498,3 +498,17 @@ test "the score guesses a rival's profit, and says so" with scenarios {
       """
   })
 }
+
+test "a game goes the same however often you look at the score" with scenarios {
+  with_game(() => {
+    moves = ["100", "offer 1 150", "0", "offer 2 0"].map(each => "{each}") + List.filled(10, "90")
+    plain = run_command("--seed 4", input: moves.join("\n")).stdout
+    looked = run_command("--seed 4", input: moves.map(line => "score\ns\n{line}").join("\n")).stdout
+
+    // Each score is taken out, with the prompt that follows it.
+    parts = looked.split_text("The score after ").list()
+    rest = parts[1..].map(part => "{part.cut_text("map, help)\n").1 else ""}")
+    expect rest.size == 2 * moves.size and plain.contains("=== MOVING DAY")
+    expect parts[0] + rest.join("") == plain
+  })
+}

@@ -466,3 +466,58 @@ test "an offer's saving is that of its printed route, and a handover brings you 
 
   expect openings.lines().any(line => line.starts_with("You keep") and line.ends_with("order."))
 }
+
+// Checks the printed score against the printed routes, and against the jobs and the takings that an
+// onlooker has counted.
+fn check_score(game: Game, sold: Int, jobs: [Int], takings: [Int]) {
+  var rows = List<(Int, Int, Text)>(), is_guessed = false
+  for at, firm in Firm.all {
+    route = show(game, :route(firm))
+    miles = printed_miles(route)
+    profit = if firm == :you {
+      number_in(after(route, "Your profit stands at "))
+    } else {
+      game.profit(firm) + miles * (game.rates.of(firm) - game.gossip.rate(firm))
+    }
+
+    if firm != :you and jobs[at] > 0 { is_guessed = true }
+    row = "{firm.title} {jobs[at]} {miles} {dollars(takings[at])} {dollars(profit)}"
+    rows.push((-profit, at, row))
+  }
+
+  shown = score(game).lines().map(line => line.words().list().join(" "))
+  expect shown[0] == "The score after {sold} of 12 jobs:"
+  expect shown[2..5] == rows.sorted().map(row => row.2)
+  expect shown.size == if is_guessed { 6 } else { 5 }
+}
+
+test "at every prompt, the score agrees with the routes and the opened bids" {
+  var handovers = 0, held_up = 0
+  for seed in 0..60 {
+    var rng = random.new(seed), game = Game.new(u64(seed)), jobs = [0, 0, 0], takings = [0, 0, 0]
+    for sold in 0..job_count {
+      check_score(game, sold, jobs, takings)
+      offerable = game.market.day.town.jobs.filter(job => game.market.refusal(job) is none)
+      if rng.choice(offerable) is some(job) and rng.chance(0.3) {
+        resale = game.farm_out(job, rng.below(400))
+        if resale.winner != :you {
+          jobs[0] -= 1
+          jobs[Int(resale.winner)] += 1
+          takings[0] -= resale.price
+          takings[Int(resale.winner)] += resale.price
+          handovers += 1
+        }
+
+        check_score(game, sold, jobs, takings)
+      }
+
+      if game.market.holdups.you != 0 { held_up += 1 }
+      sale = game.bid(if rng.chance(0.6) { rng.below(150) } else { none })
+      jobs[Int(sale.winner)] += 1
+      takings[Int(sale.winner)] += sale.price
+    }
+  }
+
+  // Handovers and holdups were among those checked.
+  expect handovers >= 20 and held_up >= 10
+}
