@@ -61,6 +61,25 @@ loading sooner or later than you would have. A rival passes only if it can't fit
 way, you still have your bid for the job that's up, and the gossip learns nothing. At the end, each
 handover is listed after the true costs, and the payments are under "Farmed out" in the books.
 
+## The score
+`score`, or `s`, shows who seems to be ahead. It works at any prompt, and changes nothing:
+
+    The score after 1 of 12 jobs:
+    Firm   Jobs  Miles  Takings  Profit
+    Swift     1      6     $101     $35
+    Ox        0      0       $0      $0
+    You       0      0      -$1     -$1
+    The rivals' profits are guesses from the gossip, since their rates are secret.
+
+A job that was handed over is the taker's. The miles include the drive home. Takings are a firm's
+fees, plus what it was paid for taking over jobs, or for you, less what you paid to hand them over.
+The profit is what the firm stands to make if no more jobs are sold, after its fines and holdups.
+The best comes first, and equal ones go in the order You, Ox, Swift.
+
+Your own profit is exact, and is the one that `route` gives. A rival's true profit would give away
+its rate, so its miles are priced at the rate that the gossip guesses. That can be out by up to $4 a
+mile, and it moves as the gossip learns, so don't trust a narrow lead.
+
 ## What's proved
 - The lowest bid wins, with ties settled as above, by the number of jobs that each firm has. A job
   that's on offer still counts as yours.

@@ -512,3 +512,11 @@ test "a game goes the same however often you look at the score" with scenarios {
     expect parts[0] + rest.join("") == plain
   })
 }
+
+test "the help explains the score" with scenarios {
+  with_game(() => {
+    expect reply_in_town(1, "", "help").contains(
+      "\n  score       show who's ahead, with a guess at the rivals' profits, as does s\n"
+    )
+  })
+}

@@ -66,6 +66,7 @@ pub fn help() -> Text {
       route       show the route that you have so far, as does route you
       route ox    show Ox's route so far, or Swift's with route swift
       map         draw your route with this job, and the jobs to come
+      score       show who's ahead, with a guess at the rivals' profits, as does s
       quit        leave the game
 
     """

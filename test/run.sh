@@ -6,10 +6,11 @@ set -e
 for answer in pass 0 100 9223372036854775807; do
   for seed in 0 1 2 3 4294967295 18446744073709551615; do
     for job in 1 2 3 4 5 6 7 8 9 10 11 12; do
-      printf 'jobs\nquote %s\nquote 12\nroute\nroute ox\nroute swift\nmap\n%s\n' "$job" "$answer"
+      printf 'jobs\nquote %s\nquote 12\nroute\nroute ox\nroute swift\nmap\nscore\n%s\n' "$job" "$answer"
     done > in
     "$PROGRAM" --seed "$seed" < in > out
     [ "$(grep -c ' moves* [A-Za-z]* into ' out)" = 12 ]
+    [ "$(grep -c '^The score after ' out)" = 12 ]
     tail -1 out | grep -q ' the day, with '
   done
 done
@@ -24,10 +25,11 @@ for first_offers in 2 12; do
             printf 'offer %s\noffer %s %s\n' "$offered" "$offered" "$most"
           done
         fi
-        printf 'jobs\nmap\n0\n'
+        printf 'jobs\nmap\nscore\n0\n'
       done > in
       "$PROGRAM" --seed "$seed" < in > out
       [ "$(grep -c ' moves* [A-Za-z]* into ' out)" = 12 ]
+      [ "$(grep -c '^The score after ' out)" = 12 ]
       [ "$(grep -c '^The bids: ' out)" -gt 12 ]
       [ "$(grep -c ' takes over job ' out)" = "$(grep -c ' took over job ' out)" ]
       tail -1 out | grep -q ' the day, with '
