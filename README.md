@@ -122,6 +122,9 @@ mile, and it moves as the gossip learns, so don't trust a narrow lead.
 - The true costs that are kept for the end are each firm's own quotes, and for a handover, your
   saving and the taker's quote.
 - Ox always bids more than a job costs it.
+- The score lists each firm once, by the profits that it shows, with ties as above. Your profit
+  there is your true one. A rival's is out by exactly its miles times the gossip's mistake about its
+  rate. Like any screen, the score changes nothing and doesn't depend on the rivals' secrets.
 
 The proofs about secrets cover any command or mistake that's added later. They don't stop you from
 replaying a seed whose books you've seen. All the proofs are about calls that return, so they don't
@@ -137,6 +140,8 @@ rule out a panic from an overflow or an index that's out of range.
 - That offers are printed rightly. The tests price the printed route without the job, and compare it
   with the saving, the profit and any fines that the taker is said to pay. After random handovers,
   they follow the diary and add up the books. The job list, `quote` and the map have examples.
+- The score's jobs, miles and takings, and its printing. At every prompt of 60 games, the tests
+  compare it with the opened bids, the printed routes and the profit that `route` prints.
 - The amount that a rival bids in an offer, which is compared with a plain model over 200 games.
 - That each holdup is printed, with the right firm, job and times, and that no quote of yours lowers
   a rival's fine. The tests add up the printed lines, and compare them with the rivals' printed
