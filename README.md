@@ -81,54 +81,65 @@ its rate, so its miles are priced at the rate that the gossip guesses. That can 
 mile, and it moves as the gossip learns, so don't trust a narrow lead.
 
 ## What's proved
-- The lowest bid wins, with ties settled as above, by the number of jobs that each firm has. A job
-  that's on offer still counts as yours.
-- The rivals' bids don't depend on the bid that you make for the same job, or on another firm's
-  secret rate or margin, beyond what its earlier bids and its route have given away. That goes for
-  offers too.
-- Nor do the greeting, the prompts or the reply to any line that leaves the bidding going depend on
-  the rivals' secrets or the town's number, beyond their opened bids and their routes. The gossip
-  hears each job's opened bids, and learns only from those and the routes. A pass or a win doesn't
-  change its guess, and nor does an offer.
-- A game prints nothing but its greeting, prompts, replies and the farewell that gives the town's
-  number. No line is answered after the farewell.
-- Answering a line changes the game only if it's read as a bid or a pass, and then one job is sold,
-  or as an offer with an amount. You can offer just the jobs that you've won, and each only once.
-- The books are opened only when the bidding is over.
+These proofs are about the figures that the game works out. How it reads your commands, and that it
+prints those same figures, are only tested. Nor do the proofs rule out a panic from an overflow or
+an index that's out of range.
+
+### Bidding
+- The lowest bid wins, and a tie is settled as above. A job that's on offer still counts as yours.
+- Only a bid, a pass or an offer with an amount changes the game. A bid or a pass sells one job.
+- The job that's up for bids fits every firm's route, whoever has the earlier ones.
+- Ox always bids more than a job costs it.
+- The bidding ends only when every job is sold, and the books aren't opened before then.
+
+### Secrets
+- A rival's bid doesn't depend on yours for the same job, or on another firm's secret rate or
+  margin, beyond what earlier bids and the routes have given away. That goes for offers too.
+- While the bidding goes on, nothing that you're shown depends on the rivals' secrets, beyond their
+  opened bids and their routes. That holds whatever you type, and includes the score.
+- Until the game ends, you see the town's jobs and your own rate, but nothing else that comes from
+  its number. Once you've quit and been told the number, no line is answered. You can still replay a
+  town whose books you've seen.
+- The gossip learns only from the opened bids and the routes. Its guess at a firm's rate doesn't
+  change when that firm passes or wins, and it learns nothing from an offer.
+
+### Routes
 - In every timetable, quoted or run, no wagon carries more than it holds, and none starts to unload
   until the household that lived in that home has been loaded. Each drive and stop takes its full
-  time, and no loading starts before its window. The same holds of the day that a saving supposes,
-  except that the offered job's household leaves by itself, at the time now planned.
-- The job that's up for bids fits every firm's route, whoever won or took over the earlier ones. The
-  bidding ends only when every job is sold, and each household is then loaded once and unloaded
-  once, by the firm that won it, or else took it over.
+  time, and no loading starts before its window.
+- Each household is loaded once and then unloaded once, by the firm that won it or took it over.
 - Wagons never wait for each other forever, and routes are refused only if no timetable could
   follow them.
+
+### Quotes and profits
 - A quote is exactly what its timetable adds in miles and fines. Miles are counted from the yard
-  through each stop and back, and the fine is $2 for each late minute. That timetable is the old
-  routes with the job's loading and then its unloading put in, at the cheapest places that can be
-  timed.
+  through each stop and back, and the fine is $2 for each late minute.
+- A quote puts the job's loading and unloading at the cheapest places among the stops that are
+  already planned. It keeps those in their order, even if another order would be cheaper.
 - A quote's holdups add up to exactly its charge for holding up rivals.
-- Every firm's profit starts at $0. The winner takes the timetable that it was quoted. Its profit
-  changes by its bid less that quote, at its own rate, and nobody else's changes. The best profit
-  takes the day.
-- Any job that you may offer can be left out of the day, with all other stops in the same order.
-  Your saving is exactly the miles and fines by which the two days differ. A rival's cost is its
-  quote in that supposed day, and it passes only if no fit can be driven.
-- A handover changes your profit by that saving less the winning bid, the taker's by that bid less
+- Every firm's profit starts at $0. A job's winner takes the timetable that it was quoted, and its
+  profit changes by its bid less that quote. Nobody else's changes.
+- The best profit takes the day.
+- The true costs at the end are each firm's own quotes, and for a handover, your saving and the
+  taker's quote.
+
+### Offers
+- You can offer just the jobs that you've won, and each only once.
+- Each such job can be left out of the day, with all other stops in the same order. That day keeps
+  the rules of a timetable, except that the job's household leaves by itself, at the time now
+  planned. Your saving is exactly the miles and fines by which the two days differ.
+- A rival's cost is its quote for adding the job to that day. It passes only if it can't fit it.
+- A handover changes your profit by your saving less the winning bid, the taker's by that bid less
   its cost, and the third firm's not at all. The taker takes the timetable that it was quoted. If
   you keep the job, no route or profit changes.
-- No rival is ever the worse for an offer, and nor are you if you bid no more than your saving.
-- The true costs that are kept for the end are each firm's own quotes, and for a handover, your
-  saving and the taker's quote.
-- Ox always bids more than a job costs it.
-- The score lists each firm once, by the profits that it shows, with ties as above. Your profit
-  there is your true one. A rival's is out by exactly its miles times the gossip's mistake about its
-  rate. Like any screen, the score changes nothing and doesn't depend on the rivals' secrets.
+- An offer never lowers a rival's profit so far, or yours if you bid no more than your saving. It
+  may still leave a firm worse placed for the jobs to come.
 
-The proofs about secrets cover any command or mistake that's added later. They don't stop you from
-replaying a seed whose books you've seen. All the proofs are about calls that return, so they don't
-rule out a panic from an overflow or an index that's out of range.
+### The score
+- It lists each firm once, with the best profit shown first, and equal ones in the order You, Ox,
+  Swift.
+- Your profit there is your true one. A rival's is out by exactly its miles times the gossip's
+  mistake about its rate, so the firm at the top may not be the true leader.
 
 ## What's only tested
 - That the greeting, the prompts and the replies are each printed once, in order, and for the game
