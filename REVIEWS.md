@@ -31,3 +31,36 @@ Both of these are deliberate, and NOTES.md gives them, but they can hurt a playe
    cost, and the rivals have the same limit, but a player who sees the better route can't take it.
    After two such wins, another order was cheaper in 65 of 500 towns. Should firms be able to
    replan?
+
+## 2027-01-09, at 2da78d4: a second look, and no bug found
+
+### What was tried
+This looked where the review above didn't. Its two questions still stand.
+- 2,000 games in towns 1,000 to 2,999, with 3,800 handovers, comparing the screens at every job:
+  - 24,000 maps, by each street and label, against the quoted route.
+  - 288,000 replies to `quote N`, against the job list and who has each job. All 15,000 "Suppose
+    that you win" routes that were put to the test came true, and "Winning it would cheapen" agreed.
+  - The waits, late minutes and loads in timetables, and the diary's order, waits and empty miles.
+  - Offering a job twice, and when the prompt lists `offer N`. No reply took much over 0.1 s.
+- 4,000 more games, following each "it pays $N of your fines" into the routes and your "Holdups" in
+  the books. They always added up. That row can be below $0 though you held nobody up, when a taker
+  lowers your fines, but it costs you nothing.
+- Nine ways to play, in 1,000 towns each, looking for one that beats the rivals for free. They
+  included wild bids to mislead the gossip, and winning jobs just to offer them. The best took a
+  third of the days.
+- The longest days, by twelve bids of 0 in 4,000 towns. Of those, 60 pass midnight, and the diary
+  stays in order. Town 47 ends at 26:24.
+- 200 random towns, finished or left early, and replayed by the number given. Each was the same.
+- A real terminal, with Ctrl-D within a line, Ctrl-C, arrow keys, pasted bids, and a stop and resume.
+  Also input that comes a byte at a time, a byte order mark, NUL, wide digits, leading zeros, and
+  other ways to write `--seed`.
+
+### For the owner to decide
+README.md names this gap, so it isn't a bug, but it can hurt a player.
+
+1. **`offer N` doesn't show what a handover would do to your other costs, even for the job that's
+   up.** In town 2617, bid 0. Job 2 would now cost you $24. `offer 1` shows a saving of $288, and
+   `offer 1 288` makes you $58, but job 2 then costs you $240. Had you kept job 1, a bid of $102
+   would have won job 2 and made you $78. In 1,078 of 3,875 random handovers, all bid at the saving,
+   the job that was up rose by more than the handover made. A sale has "Winning it would cheapen…".
+   Should an offer have a line that says what it would make dearer?
