@@ -1,10 +1,7 @@
 # Notes
 
 ## Open questions about the spec
-- Is a guess at the rivals' profits good enough for `score`? The ticket asks for what each firm
-  "stands to make", but a rival's true profit, beside its takings and miles, gives away its rate,
-  which rule 2 forbids. So a rival's miles are priced at the gossip's rate, and the firm at the top
-  may not be the true leader. To show the true figures, the owner would have to give up rule 2.
+None.
 
 ## Rules that must always hold
 1. The lowest bid wins. A tie goes to the firm with the fewest jobs, and then to the one listed first.
