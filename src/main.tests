@@ -277,6 +277,19 @@ test "the gossip's cost is below $0 for a rival that would empty a home sooner" 
   })
 }
 
+test "looking at an offer warns you of the jobs that a handover would make dearer" with scenarios {
+  with_game(() => {
+    expect reply_in_town(2617, "0\n", "offer 1") == """
+      Without job 1 you save $288 (24 fewer miles at $12), by this route:
+      The wagon stays in its yard at E5.
+      Handing it over would add about $216 to your cost for job 2, $168 for job 4, $144 for job 8.
+      Gossip says it would cost Ox about $240.
+      Gossip says it would cost Swift about $240.
+      {prompt_with_offer(2)}
+      """
+  })
+}
+
 const stuck_in_town_72 = "pass\n0\n" + "pass\n".repeat(5)
 
 test "you're told which rivals can't fit an offered job" with scenarios {
