@@ -1,6 +1,4 @@
-import ./costs { fines, miles }
-import ./day { Day, Stop, run }
-import ./samples { bid_of }
+import ./samples { bid_of, bill, model_cost }
 import ./town { job_count }
 
 test "whatever you bid, each firm makes its winning bids less their quotes" (
@@ -70,28 +68,6 @@ test "a rival's margin can't be read from its last one, or from the other rival'
   expect Set.of(wanted.map(pair => pair.0)).size >= 6
     and Set.of(wanted.map(pair => pair.1)).size >= 6
   expect wanted.count(pair => pair.0 != pair.1) >= 9
-}
-
-// What the day costs a firm that answers for its own miles and for everyone's fines.
-fn bill(day: Day, firm: Firm, rate: Int) -> Int {
-  miles(day, firm) * rate + Firm.all.sum(each => fines(day, each))
-}
-
-// Tries the job's stops at every pair of places in the firm's route.
-fn model_cost(supposed: Day, job: Job, firm: Firm, rate: Int) -> Int? {
-  var costs = List<Int>()
-  stops = supposed.route(firm).size
-  for load_at in 0..=stops {
-    for unload_at in load_at + 1..=stops + 1 {
-      var routes = supposed.routes()
-      routes.of(firm).insert(load_at, Stop { work: :load, job })
-      routes.of(firm).insert(unload_at, Stop { work: :unload, job })
-      day = run(supposed.town, routes) else continue
-      costs.push(bill(day, firm, rate) - bill(supposed, firm, rate))
-    }
-  }
-
-  costs.min()
 }
 
 fn model_bid(game: Game, job: Job, firm: Firm, other: Firm, margin: Int) -> Int? {

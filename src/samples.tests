@@ -1,6 +1,7 @@
-// Helpers for writing small towns in tests, and for reading what the game prints.
+// Helpers for writing small towns in tests, pricing jobs plainly and reading what the game prints.
 import ./auction { Bid, Bids }
-import ./day { Day, Route, Stop, run }
+import ./costs { fines, miles }
+import ./day { Day, Departure, Route, Stop, run }
 import ./firms { ByFirm, Firm }
 import ./town { Job, Place, Town }
 
@@ -35,6 +36,29 @@ pub fn route_in(town: Town, stops: Str) -> Route {
 
 pub fn day_of(town: Town, you: Str = "", ox: Str = "", swift: Str = "") -> Day {
   run(town, routes_in(town, you, ox, swift)) else panic("these routes can be driven")
+}
+
+// What the day costs a firm that answers for its own miles and for everyone's fines.
+pub fn bill(day: Day, firm: Firm, rate: Int) -> Int {
+  miles(day, firm) * rate + Firm.all.sum(each => fines(day, each))
+}
+
+// Tries the job's stops at every pair of places in the firm's route. `leaving` is any household
+// that's to leave with no wagon's help.
+pub fn model_cost(day: Day, job: Job, firm: Firm, rate: Int, leaving: Departure? = none) -> Int? {
+  var costs = List<Int>()
+  stops = day.route(firm).size
+  for load_at in 0..=stops {
+    for unload_at in load_at + 1..=stops + 1 {
+      var routes = day.routes()
+      routes.of(firm).insert(load_at, Stop { work: :load, job })
+      routes.of(firm).insert(unload_at, Stop { work: :unload, job })
+      changed = run(day.town, routes, leaving) else continue
+      costs.push(bill(changed, firm, rate) - bill(day, firm, rate))
+    }
+  }
+
+  costs.min()
 }
 
 pub fn bid_of(bids: Bids, firm: Firm) -> Bid { bids.of(firm) else panic("{firm} doesn't pass") }
