@@ -239,6 +239,7 @@ test "looking at an offer shows the saving, the route and the gossip" with scena
     expect reply_in_town(4, "100\n", "offer 1") == """
       Without job 1 you save $192 (16 fewer miles at $12), by this route:
       The wagon stays in its yard at E5.
+      Handing it over would add about $72 to your cost for job 2, $96 for job 5, $96 for job 7.
       Gossip says it would cost Ox about $126.
       Gossip says it would cost Swift about $66.
       {prompt_with_offer(2)}
@@ -287,6 +288,37 @@ test "looking at an offer warns you of the jobs that a handover would make deare
       Gossip says it would cost Swift about $240.
       {prompt_with_offer(2)}
       """
+  })
+}
+
+// Returns what follows "Handing it over would add about" in an offer, if it has that line.
+fn warning_in_town(seed: u64, earlier: Str, line: Str) -> Text? {
+  reply_in_town(seed, earlier, line)
+    .cut_text("\nHanding it over would add about ").1
+    .map(rest => "{rest.lines()[0]}")
+}
+
+test "a warning names up to three jobs, and only those that rise" with scenarios {
+  with_game(() => {
+    // Job 2 is up, but doesn't rise.
+    expect warning_in_town(1, "0\n", "offer 1")
+      == "$88 to your cost for job 12, $66 for job 5, $44 for job 6."
+
+    // Your job 2 moves into job 1's old home. Jobs 4, 5, 7 and 11 get cheaper.
+    expect warning_in_town(18, "0\n0\npass\n", "offer 1")
+      == "$120 to your cost for job 9, $64 for job 12, $16 for job 8."
+    expect warning_in_town(3, "pass\n".repeat(10) + "0\n", "offer 11")
+      == "$110 to your cost for job 12."
+    for line in ["offer 1", "offer 2"] { expect warning_in_town(30, "0\n0\npass\n", line) is none }
+  })
+}
+
+test "a warning is an estimate, since the taker may empty a home later" with scenarios {
+  with_game(() => {
+    earlier = "0\npass\npass\n"
+    expect reply_in_town(9, earlier, "quote 4").contains("Your extra cost is $48 (")
+    expect warning_in_town(9, earlier, "offer 1") == "$72 to your cost for job 4, $160 for job 6."
+    expect job_after(9, earlier, "offer 1 240").contains("Your extra cost is $180 (")
   })
 }
 

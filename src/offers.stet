@@ -13,6 +13,8 @@ pub type Offer {
   pub readonly own_fines: Int,
   pub readonly rivals_fines: Int,  // You're credited with the fines that you spare the rivals.
 }
+  // The only household that's supposed to leave by itself is the offered job's.
+  claim @day.supposed?.job == @job
 
 pub fn Offer.new(day: Day, job: Job) -> Offer {
   claim result.job == job and day.without(job) == result.day and leaves_out(day, result.day, job)
@@ -47,6 +49,9 @@ pub fn Offer.quote(self, firm: Firm, rate: Rate) -> Quote? {
     found.cost() == added_cost(@day, found.day, firm, rate)
       and takes_on(@day, found.day, firm, @job)
   }
+
+  // Its timetable supposes nothing, so every home is really emptied before it's moved into.
+  claim if result is some(found) { found.day.supposed is none }
 
   // There's no quote only if no fit can be driven.
   claim every possible: Day {

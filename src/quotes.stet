@@ -14,8 +14,6 @@ pub type Quote {
   pub readonly rivals_fines: Int,  // A firm pays the fines of the wagons that it holds up.
   pub readonly holdups: List<Holdup>,
 }
-  // Its timetable supposes nothing, so every home is really emptied before it's moved into.
-  claim @day.supposed is none
   // The holdups add up to exactly the charge for them.
   claim @holdups.sum(holdup => holdup.added_fine) == @rivals_fines
 
@@ -37,6 +35,12 @@ pub fn quote(day: Day, firm: Firm, rate: Rate, job: Job) -> Quote? {
 
   // That timetable has the firm's old stops and the job's two, and the rivals' routes as they were.
   claim if result is some(found) { takes_on(day, found.day, firm, job) }
+
+  // A quote from a day that supposes nothing has every home really emptied before it's moved into.
+  // So does one for the very job that was supposed to leave by itself.
+  claim if result is some(found) and (day.supposed is none or day.supposed?.job == job) {
+    found.day.supposed is none
+  }
 
   // There's always a quote for a wagon that ends up empty, if someone empties the job's new home.
   claim if is_free_for(day, firm, job) { result is not none }
@@ -124,7 +128,9 @@ fn quote_at(day: Day, firm: Firm, rate: Rate, job: Job, load_at: Size, unload_at
     }
   }
 
-  changed = try run(day.town, routes)
+  // A household that's supposed to leave by itself still does, unless this wagon now loads it.
+  supposed = if day.supposed?.job == job { none } else { day.supposed }
+  changed = try run(day.town, routes, supposed)
   prove adds_job(day.route(firm), changed.route(firm), job, load_at, unload_at)
   [first, second] = firm.rivals()
   Quote {
@@ -156,7 +162,7 @@ pub spec fn added_cost(before: Day, after: Day, firm: Firm, rate: Int) -> Int {
 pub spec fn all_fines(day: Day) -> Int { fines(day, :you) + fines(day, :ox) + fines(day, :swift) }
 
 pub spec fn takes_on(before: Day, after: Day, firm: Firm, job: Job) -> Bool {
-  is_set_in(after, before.town, none)
+  is_set_in(after, before.town, if before.supposed?.job == job { none } else { before.supposed })
     and (every other: Firm {
       if other != firm { after.route(other) == before.route(other) }
     })

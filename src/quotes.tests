@@ -51,3 +51,11 @@ test "there's no quote until someone has been hired to empty the home" {
   expect quote(day_of(town), :you, 10, town.jobs[1]) is none
   expect quote(day_of(town, ox: "+1 -1"), :you, 10, town.jobs[1]) is not none
 }
+
+test "a quote in a supposed day has the old home emptied as planned, unless it loads that job" {
+  town = Town { jobs: [move(1, "E4", "A1", rooms: 2, ready: 600), move(2, "E3", "E4", due: 600)] }
+  supposed = day_of(town, "+1 -1").without(town.jobs[0]) else panic("this job is on a route")
+  moving_in = your_quote(supposed, 2)
+  expect moving_in.day.trips.you[1].starts == 608 and moving_in.own_fines == 24
+  expect your_quote(supposed, 1).day.supposed is none
+}

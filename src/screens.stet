@@ -8,6 +8,7 @@ import ./game { Game, look_alike }
 import ./holdups { Holdup }
 import ./market { Market, Refusal, Sale }
 import ./quotes { Quote, quote }
+import ./rises { Rise, rises }
 import ./rivals { savings }
 import ./standings { standings }
 import ./street_map { street_map }
@@ -148,7 +149,8 @@ pub fn job_quote(game: Game, number: JobNumber) -> Text {
 
 fn sold_to(sale: Sale) -> Text { "to {mention(sale.winner)} for {dollars(sale.price)}" }
 
-// Shows what you'd save by handing a job over, and what the rivals are guessed to make of it.
+// Shows what you'd save by handing a job over, what that would make dearer, and what the rivals are
+// guessed to make of it.
 pub fn job_offer(game: Game, number: JobNumber) -> Text {
   job = game.market.job(number)
   if game.market.refusal(job) is some(reason) { return refused(job, reason) }
@@ -164,7 +166,17 @@ pub fn job_offer(game: Game, number: JobNumber) -> Text {
 
   "Without job {number} you save {dollars(offer.saving(rate))} ({parts}), by this route:\n"
     + timetable(offer.day, :you)
+    + worst_rises(rises(game.market, offer, rate))
     + guesses.join("")
+}
+
+fn worst_rises(found: [Rise]) -> Text {
+  [first, ..] = found else return ""
+  others = found[1..].first_items(2)
+    .map(rise => { ", {dollars(rise.dollars())} for job {rise.job.number}" })
+
+  "Handing it over would add about {dollars(first.dollars())} to your cost"
+    + " for job {first.job.number}{others.join("")}.\n"
 }
 
 pub fn refused(job: Job, reason: Refusal) -> Text {
@@ -226,6 +238,9 @@ fn describe(market: Market, job: Job) -> Text {
 }
 
 fn priced_route(found: Quote, job: Job) -> Text {
+  // You're only quoted a route on which every home is really emptied before it's moved into.
+  proved require found.day.supposed is none
+
   miles = "{found.extra_miles} more miles at {dollars(found.rate)}"
   parts = itemized(miles, found.own_fines, found.rivals_fines)
   "Your extra cost is {dollars(found.cost())} ({parts}), by this route:\n"
