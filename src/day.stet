@@ -206,7 +206,7 @@ pub spec fn is_set_in(day: Day, town: Town, supposed: Departure?) -> Bool {
 }
 
 pub spec fn is_free_for(day: Day, firm: Firm, job: Job) -> Bool {
-  day.supposed is none and rooms_after(day.trips.of(firm)) == 0 and gets_emptied(day, job.to)
+  day.supposed?.job != job and rooms_after(day.trips.of(firm)) == 0 and gets_emptied(day, job.to)
 }
 
 pub spec fn rooms_after(trip: [Visit]) -> Int { trip.sum(visit => visit.stop.rooms_added()) }

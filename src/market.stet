@@ -8,7 +8,7 @@ import ./day {
 import ./firms { ByFirm, Firm }
 import ./offers { Offer }
 import ./quotes { Quote, added_cost, adds_job, all_fines, quote, takes_on }
-import ./town { Job, JobNumber, Town }
+import ./town { Job, JobNumber, Place, Town }
 
 part proofs/market
 
@@ -203,6 +203,22 @@ pub proof fn offered_job_comes_off(market: Market, job: Job) {
   } by {
     never_lightens(market.day.route(firm), job, done)
   }
+}
+
+// Any other job that you have a quote for still has one in that day. Your wagon ends up empty, and
+// the job's new home is either emptied as before, or supposed to be.
+pub proof fn still_fits(market: Market, supposed: Day, offered: Job, rate: Rate, job: Job) {
+  require leaves_out(market.day, supposed, offered), supposed.supposed?.job == offered
+  require market.day.town.jobs.has(job), job != offered
+  require quote(market.day, :you, rate, job) is not none
+  claim quote(supposed, :you, rate, job) is not none
+
+  ends_empty_without(market, supposed, offered)
+  if quote(market.day, :you, rate, job) is some(found) {
+    home_was_emptied(market.day, found.day, job)
+  }
+
+  stays_emptied(market.day, supposed, offered, job.to)
 }
 
 // Gives a job that you offer to the lowest bidder. A rival takes the route that it was quoted, and

@@ -26,6 +26,9 @@ pub fn Saving.dollars(self) -> Int { @without.cost() - @with_next.cost() }
 
 // Lists the firm's savings, with the largest first.
 pub fn savings(market: Market, firm: Firm, rate: Rate) -> List<Saving> {
+  // Even after a win that's only supposed, every home is really emptied before it's moved into.
+  claim every saving in result { saving.with_next.day.supposed is none }
+
   if_won = market.next_quote(firm, rate).day
   var found = List<Saving>()
   for job in market.unsold()[1..] {

@@ -72,7 +72,8 @@ proof fn makes_visit(stuck: Day, possible: Day, routes: ByFirm<Route>, firm: Fir
 
 // The wagons get through all their earlier stops. That leaves room for the job, and its home empty.
 proof fn finishes_last_job(stuck: Day, earlier: Day, routes: ByFirm<Route>, firm: Firm, job: Job) {
-  require is_set_in(stuck, earlier.town, none), follows(stuck, routes), is_stuck(stuck, routes)
+  require is_set_in(stuck, earlier.town, earlier.supposed)
+  require follows(stuck, routes), is_stuck(stuck, routes)
   require is_free_for(earlier, firm, job), goes_on_to(earlier, routes, firm, job)
   claim stops_left(stuck, routes) == 0
 

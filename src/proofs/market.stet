@@ -183,3 +183,35 @@ proof fn has_loading(route: [Stop], job: Job) {
   require work_on(route, job) == [:load, :unload]
   claim any stop in route { stop == Stop { work: :load, job } }
 }
+
+// A job can only be added to your route if its new home is emptied without it.
+proof fn home_was_emptied(before: Day, after: Day, job: Job) {
+  require before.supposed is none, takes_on(before, after, :you, job), job.from != job.to
+  claim gets_emptied(before, job.to)
+
+  prove any stop in after.route(:you) { stop == Stop { work: :unload, job } }
+  prove gets_emptied(after, job.to)
+  prove every tenant in before.town.jobs {
+    if tenant.from == job.to { gets_loaded(before, tenant) }
+  } by {
+    loaded_by_route(before, tenant)
+    loaded_by_route(after, tenant)
+  }
+}
+
+proof fn stays_emptied(before: Day, after: Day, offered: Job, home: Place) {
+  require before.supposed is none, leaves_out(before, after, offered)
+  require after.supposed?.job == offered, gets_emptied(before, home)
+  claim gets_emptied(after, home)
+
+  prove every tenant in before.town.jobs {
+    if tenant.from == home and tenant != offered { gets_loaded(after, tenant) }
+  } by {
+    loaded_by_route(before, tenant)
+    loaded_by_route(after, tenant)
+  }
+}
+
+proof fn loaded_by_route(day: Day, job: Job) {
+  claim gets_loaded(day, job) == any firm: Firm { day.route(firm).has(Stop { work: :load, job }) }
+}
