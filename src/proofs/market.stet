@@ -194,7 +194,6 @@ proof fn home_was_emptied(before: Day, after: Day, job: Job) {
   prove every tenant in before.town.jobs {
     if tenant.from == job.to { gets_loaded(before, tenant) }
   } by {
-    loaded_by_route(before, tenant)
     loaded_by_route(after, tenant)
   }
 }
