@@ -11,7 +11,9 @@ None.
    gives away a rival's secrets, beyond its opened bids and its route. The town's number would give
    the rates away, so it's secret too.
 3. No wagon carries more than it holds.
-4. No wagon unloads into a home until the household that lived there has been loaded.
+4. No wagon unloads into a home until the household that lived there has been loaded. That holds
+   in every real quote, and in the day that's run. Only an offer's saving and its rises may suppose
+   that the offered job's household leaves by itself.
 5. A quoted extra cost comes with a route that achieves it. If I win, my profit changes by my bid
    less that quote, and nothing that a rival does later changes it.
 6. Every household gets moved, once, by the firm that won its job, or else took it over. Wagons never
@@ -19,8 +21,9 @@ None.
 7. A quote's holdup lines add up to exactly its charge for holding up rivals.
 8. A handover changes my profit by exactly the saving shown less the winning bid, the taker's by that
    bid less its cost, and the third firm's not at all.
-9. Looking at the score changes nothing, however often I do it.
+9. Looking at the score or at an offer changes nothing, however often I do it.
 10. My own profit in the score is always the one that `route` gives at that moment.
+11. Each rise that an offer warns me of is achieved by a route that can be driven in the supposed day.
 
 ## Other rules
 - The town is a grid of 10 by 6 corners, a mile apart. Wagons leave their yards at 08:00 at the
@@ -54,6 +57,8 @@ None.
 - The saving of an offer supposes a day with that job's two stops gone, all others in the same order,
   and its old home still emptied at the time now planned. It's the miles at my rate, and every fine
   that falls, rivals' included. Its timetable has no stars and no holdup lines.
+- An offer's warning takes each job by itself, so its rises don't add up to a total. It's printed
+  even if neither rival can fit the offered job.
 - A rival fits an offered job into that supposed day as in any quote, now really loading it. Its cost
   is its extra miles at its rate, plus the change in all three firms' fines, so it may be below $0.
   It passes only if no fit can be driven.

@@ -43,11 +43,22 @@ If a job turns bad, you can offer it to the rivals, once, at any prompt. `offer 
 
     Without job 1 you save $192 (16 fewer miles at $12), by this route:
     The wagon stays in its yard at E5.
+    Handing it over would add about $72 to your cost for job 2, $96 for job 5, $96 for job 7.
     Gossip says it would cost Ox about $126.
     Gossip says it would cost Swift about $66.
 
 The saving is the miles, and every fine that falls, in a day without that job's two stops. It
 supposes that the job's old home is still emptied at the time now planned.
+
+The line after the timetable warns you of unsold jobs that would get dearer. A job's rise is your
+cheapest fit for it in that supposed day, less its quote now, so a job with no quote yet has none.
+Up to three are named: first the job that's up, if it rises, and then the others by the largest
+rise, and then by the lower number. If none rises, there's no line.
+
+A rise is only an estimate. The taker may load the offered job sooner or later than you would have,
+and its new route may shift its other loadings too. In town 9, after `0`, `pass` and `pass`, you're
+warned of $72 more for job 4, but after `offer 1 240` it really costs $132 more. So a job that isn't
+named may rise as well.
 
 `offer 1 150` makes the offer. The $150 is your sealed bid, the most that you'll pay:
 
@@ -96,7 +107,8 @@ an index that's out of range.
 - A rival's bid doesn't depend on yours for the same job, or on another firm's secret rate or
   margin, beyond what earlier bids and the routes have given away. That goes for offers too.
 - While the bidding goes on, nothing that you're shown depends on the rivals' secrets, beyond their
-  opened bids and their routes. That holds whatever you type, and includes the score.
+  opened bids and their routes. That holds whatever you type, and includes the score and an
+  offer's warning.
 - Until the game ends, you see the town's jobs and your own rate, but nothing else that comes from
   its number. Once you've quit and been told the number, no line is answered. You can still replay a
   town whose books you've seen.
@@ -106,7 +118,8 @@ an index that's out of range.
 ### Routes
 - In every timetable, quoted or run, no wagon carries more than it holds, and none starts to unload
   until the household that lived in that home has been loaded. Each drive and stop takes its full
-  time, and no loading starts before its window.
+  time, and no loading starts before its window. Only an offer's saving and its rises suppose that a
+  household leaves by itself.
 - Each household is loaded once and then unloaded once, by the firm that won it or took it over.
 - Wagons never wait for each other forever, and routes are refused only if no timetable could
   follow them.
@@ -128,6 +141,10 @@ an index that's out of range.
 - Each such job can be left out of the day, with all other stops in the same order. That day keeps
   the rules of a timetable, except that the job's household leaves by itself, at the time now
   planned. Your saving is exactly the miles and fines by which the two days differ.
+- Each rise is your cheapest fit for an unsold job in that day, less its quote now. It's achieved by
+  a timetable that keeps the same rules, with the old home emptied at the same time.
+- Every job that has a quote still fits in that day. All those that rise are found, and no others,
+  in the order given above. That the first three are the ones printed is only tested.
 - A rival's cost is its quote for adding the job to that day. It passes only if it can't fit it.
 - A handover changes your profit by your saving less the winning bid, the taker's by that bid less
   its cost, and the third firm's not at all. The taker takes the timetable that it was quoted. If
@@ -151,6 +168,9 @@ an index that's out of range.
 - That offers are printed rightly. The tests price the printed route without the job, and compare it
   with the saving, the profit and any fines that the taker is said to pay. After random handovers,
   they follow the diary and add up the books. The job list, `quote` and the map have examples.
+- That an offer's warning is printed rightly. Over 60 games, it's compared with a plain model. Over
+  100, it's compared with the job list after a real handover, wherever the taker's timing can't
+  matter. Nothing bounds how far out it is elsewhere.
 - The score's jobs, miles and takings, and its printing. At every prompt of 60 games, the tests
   compare it with the opened bids, the printed routes and the profit that `route` prints.
 - The amount that a rival bids in an offer, which is compared with a plain model over 200 games.

@@ -485,7 +485,7 @@ test "the help explains offers" with scenarios {
   with_game(() => {
     help = reply_in_town(1, "", "help")
     expect help.contains("\n  offer 3  ") and help.contains("\n  offer 3 90  ")
-    expect help.contains("once, at any prompt")
+    expect help.contains("once, at any prompt") and help.contains("Handing it over would add")
   })
 }
 
@@ -555,6 +555,15 @@ test "a game goes the same however often you look at the score" with scenarios {
     rest = parts[1..].map(part => "{part.cut_text("map, help)\n").1 else ""}")
     expect rest.size == 2 * moves.size and plain.contains("=== MOVING DAY")
     expect parts[0] + rest.join("") == plain
+  })
+}
+
+test "a game goes the same however often you look at an offer" with scenarios {
+  with_game(() => {
+    rest = "offer 1 150\n0\njobs\n" + "90\n".repeat(10)
+    plain = reply_in_town(4, "100\n", rest)
+    expect plain.contains("=== MOVING DAY")
+    expect reply_in_town(4, "100\noffer 1\noffer 1\n", rest) == plain
   })
 }
 

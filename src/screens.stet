@@ -57,6 +57,8 @@ pub fn help() -> Text {
     You may offer each job that you've won to the rivals, once, at any prompt. Your
     sealed bid is the most that you'll pay. If it's the lowest, you keep the job.
     If not, the winner takes it over and you pay its bid, but keep your own fee.
+    When you look at an offer, the line "Handing it over would add" estimates how
+    much more up to three unsold jobs would then cost you.
 
       120         bid $120
       pass        don't bid on this job
