@@ -159,6 +159,19 @@ test "a tie of all three firms is written as a list" with scenarios {
   })
 }
 
+test "the diary stays in order past midnight" with scenarios {
+  with_game(() => {
+    expect run_command("--seed 47", input: "0\n".repeat(12)).stdout.contains("""
+      23:52-24:12  You move Kowal into A6, 747 min LATE: a $1,494 fine.
+      24:40-25:04  You load Ito at H6 after 7 empty miles.
+      25:40-26:04  You move Ito into D1, 634 min LATE: a $1,268 fine.
+      26:24        You get back to the yard after 5 empty miles.
+
+      What each job
+      """)
+  })
+}
+
 // A line of each kind that's refused, and all that's said to it.
 const mistakes: List<(Text, Text)> = [
   ("oops", "Type a bid in dollars, or pass. For the other commands, type help.\n"),
@@ -196,6 +209,28 @@ fn prompt_with_offer(job: Int) -> Text {
 test "a mistake gets its message and the prompt, and nothing else" with scenarios {
   with_game(() => {
     for (line, message) in mistakes { expect reply_in_town(1, "", line) == message + prompt_for(1) }
+  })
+}
+
+test "a line may end with a carriage return and a line feed" with scenarios {
+  with_game(() => {
+    expect reply_in_town(1, "", "1000\r")
+      .starts_with("The bids: You $1,000, Ox $152, Swift $127.\nSwift wins job 1.\n")
+  })
+}
+
+test "a command with a word too many is a mistake, even quit, which may be in capitals"
+    with scenarios {
+  with_game(() => {
+    played = run_command("--seed 1", input: "quote 7 8\nquit now\nbid pass\nQUIT\npass\n")
+    expect played.exit_code == 0
+    expect played.stdout.cut_text(prompt_for(1)).1
+      == [
+        "Type a bid in dollars, or pass. For the other commands, type help.\n",
+        "Type a bid in dollars, or pass. For the other commands, type help.\n",
+        "A bid is a whole number of dollars, 0 or more.\n",
+        "You leave before the bidding is over. This was town 1.\n",
+      ].join(prompt_for(1))
   })
 }
 
@@ -322,6 +357,19 @@ test "a warning is an estimate, since the taker may empty a home later" with sce
   })
 }
 
+test "a warning is printed even if nobody can take the job" with scenarios {
+  with_game(() => {
+    expect reply_in_town(134, "pass\n".repeat(3) + "0\n" + "pass\n".repeat(5), "offer 4") == """
+      Without job 4 you save $198 (18 fewer miles at $11), by this route:
+      The wagon stays in its yard at E5.
+      Handing it over would add about $88 to your cost for job 12, $82 for job 11.
+      Ox can't fit it.
+      Swift can't fit it.
+      {prompt_with_offer(10)}
+      """
+  })
+}
+
 const stuck_in_town_72 = "pass\n0\n" + "pass\n".repeat(5)
 
 test "you're told which rivals can't fit an offered job" with scenarios {
@@ -428,6 +476,25 @@ test "a taker that loads the job later pays for holding you up" with scenarios {
     route = reply_in_town(18, "0\n0\npass\noffer 1 249\n", "route")
     expect route.lines()
       .any(line => line.contains("-13:46  unload 2 ") and line.ends_with("31 min late"))
+  })
+}
+
+test "a taker that lowers your fines is credited with them, and you're told nothing"
+    with scenarios {
+  with_game(() => {
+    expect offer_in_town(100, "0\n0\n0\n", "offer 1 1000") == [
+      "The bids: You $1,000, Ox $192, Swift $199.",
+      "Ox takes over job 1.",
+      "You lose $30 on it, so your profit stands at -$530.",
+    ]
+
+    handed_over = "0\n0\n0\noffer 1 1000\n"
+    expect reply_in_town(100, handed_over, "route")
+      .contains("  14:04-14:12  unload 2 Baptiste       0\n")
+
+    played = run_command("--seed 100", input: handed_over + "pass\n".repeat(9)).stdout
+    lines = played.lines().map(line => line.words().list().join(" "))
+    expect lines.has("Holdups -$26 $26 $0") and lines.has("Profit -$530 $186 $103")
   })
 }
 

@@ -1,5 +1,5 @@
 import random
-import ./samples { at, bid_of, blocks_apart, day_of, minutes_in, model_cost, move, number_in }
+import ./samples { at, bid_of, bill, blocks_apart, day_of, minutes_in, model_cost, move, number_in }
 import ./town { Town }
 
 // Adds up the miles in the first column of a printed route.
@@ -256,6 +256,32 @@ test "a quote's own fines and its rivals' are shown apart" {
   found = quote(day_of(town, "+1 -1", "+2 -2"), :you, 9, town.jobs[2]) else panic("this job fits")
   expect priced_route(found, town.jobs[2]).lines()[0]
     == "Your extra cost is $54 (2 more miles at $9, $4 in fines, $32 for holding up rivals), by this route:"
+}
+
+// Returns the stops of a printed route, such as "load 2".
+fn printed_stops(text: Str) -> List<Text> {
+  text.lines().filter_map(line => match line.trim_prefix("*").words().list() {
+    [_, _, _, work, number, ..] if work is "load" | "unload" => some("{work} {number}")
+    else => none
+  })
+}
+
+test "of equally cheap routes, a quote loads earliest, and then unloads earliest" {
+  cases: List<(u64, Int, List<Text>, Text)> = [
+    (0, 72, ["load 2", "load 1", "unload 2", "unload 1"], "+1 +2 -2 -1"),
+    (20, 66, ["load 2", "unload 2", "load 1", "unload 1"], "+2 +1 -2 -1"),
+  ]
+
+  for (seed, cost, stops, other_route) in cases {
+    game = after_passes(seed, 0)
+    shown = job_quote(game, 2)
+    expect shown.contains("Your extra cost is ${cost} (") and printed_stops(shown) == stops
+
+    // The other route really is as cheap.
+    day = game.market.day
+    rate = game.rates.you
+    expect bill(day_of(day.town, other_route), :you, rate) - bill(day, :you, rate) == cost
+  }
 }
 
 test "a job is described with its terms, and with the firm that empties its new home" {
