@@ -1,5 +1,5 @@
-import ./samples { day_of, move }
 import ./town { Town }
+import ./testing/towns { day_of, move }
 
 test "miles are empty from the yard, between jobs and on the way home" {
   town = Town { jobs: [move(1, "E3", "H3"), move(2, "F3", "J3"), move(3, "J4", "J6")] }

@@ -1,6 +1,6 @@
 import random
 import ./leases
-import ./samples { day_of, move, routes_in }
+import ./testing/towns { day_of, move, routes_in, waiting_town }
 
 fn times(visit: Visit) -> (Int, Int, Int) { (visit.arrives, visit.starts, visit.ends) }
 
@@ -17,7 +17,7 @@ test "a wagon can be exactly full, and no fuller" {
 }
 
 test "a wagon waits at the door until a rival has emptied the home" {
-  town = Town { jobs: [move(1, "E4", "A1", rooms: 2, ready: 600), move(2, "E3", "E4")] }
+  town = waiting_town()
   expect times(day_of(town, you: "+2 -2", swift: "+1 -1").trips.you[1]) == (496, 608, 612)
   expect run(town, routes_in(town, you: "+2 -2")) is none
   expect run(town, routes_in(town, you: "+2 -2 +1 -1")) is none
@@ -107,7 +107,7 @@ test "random routes run just as they do when they're acted out" {
 }
 
 test "without a job, its old home is still emptied at the time that was planned" {
-  town = Town { jobs: [move(1, "E4", "A1", rooms: 2, ready: 600), move(2, "E3", "E4")] }
+  town = waiting_town()
   day = day_of(town, "+1 -1 +2 -2")
   expect day.trips.you[0].ends == 608
   supposed = day.without(town.jobs[0]) else panic("this job is on a route")

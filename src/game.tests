@@ -1,5 +1,6 @@
-import ./samples { bid_of, bill, model_cost }
 import ./town { job_count }
+import ./testing/games { bid_of }
+import ./testing/pricing { bill, model_cost }
 
 test "whatever you bid, each firm makes its winning bids less their quotes" (
   seed: u64,

@@ -1,6 +1,6 @@
 import ./auction { Bid }
-import ./samples { move }
 import ./town { Town }
+import ./testing/towns { move }
 
 // The job is a round trip of 14 miles for you.
 fn your_rate_after(bids: [Bid?], winner: Firm = :ox) -> Rate {

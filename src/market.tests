@@ -1,7 +1,7 @@
 import random
 import ./leases
-import ./samples { move }
 import ./town { Place, job_count }
+import ./testing/towns { holdup_town }
 
 const rates: ByFirm<Rate> = ByFirm { you: 10, ox: 8, swift: 12 }
 
@@ -14,13 +14,7 @@ fn won_by(firm: Firm, price: Bid) -> Bids {
 }
 
 test "a firm that holds up a rival pays its fine" {
-  jobs = [
-    move(1, "E1", "E6", rooms: 8),
-    move(2, "C1", "E1", due: 532),
-    move(3, "E4", "E3", due: 496),
-  ]
-
-  var market = Market.new(Town { jobs })
+  var market = Market.new(holdup_town())
   _ = market.sell(won_by(:you, 150), rates)
   _ = market.sell(won_by(:ox, 70), rates)
   expect market.profit(:you, 10) == 150 - 100 and market.profit(:ox, 8) == 70 - 48
@@ -31,12 +25,7 @@ test "a firm that holds up a rival pays its fine" {
 }
 
 test "a handover credits you with the fines that it spares a rival, and can't be repeated" {
-  jobs = [
-    move(1, "E1", "E6", rooms: 8),
-    move(2, "C1", "E1", due: 532),
-    move(3, "E4", "E3", due: 496),
-  ]
-
+  jobs = holdup_town().jobs
   var market = Market.new(Town { jobs })
   expect market.refusal(jobs[0]) == :not_yours
   for winner in [Firm.you, :ox, :you] { _ = market.sell(won_by(winner, 100), rates) }

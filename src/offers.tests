@@ -1,5 +1,5 @@
-import ./samples { day_of, move, route_in }
 import ./town { Town }
+import ./testing/towns { day_of, holdup_town, move, route_in }
 
 test "a job saves a round trip by itself, and nothing if it's on the way" {
   town = Town { jobs: [move(1, "E4", "J1"), move(2, "F3", "I2")] }
@@ -8,14 +8,7 @@ test "a job saves a round trip by itself, and nothing if it's on the way" {
 }
 
 test "the saving has your own fines that fall, and your rivals'" {
-  town = Town {
-    jobs: [
-      move(1, "E1", "E6", rooms: 8),
-      move(2, "C1", "E1", due: 532),
-      move(3, "E4", "F4", due: 494),
-    ],
-  }
-
+  town = holdup_town(is_detour: true)
   offer = Offer.new(day_of(town, "+3 -3 +1 -1", "+2 -2"), town.jobs[2])
   expect (offer.fewer_miles, offer.own_fines, offer.rivals_fines) == (2, 4, 32)
   expect offer.saving(9) == 54

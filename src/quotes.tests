@@ -1,5 +1,5 @@
-import ./samples { day_of, move, route_in }
 import ./town { Town }
+import ./testing/towns { day_of, holdup_town, move, route_in, waiting_town }
 
 fn your_quote(day: Day, number: Int) -> Quote {
   quote(day, :you, 10, day.town.jobs[number - 1]) else panic("this job fits")
@@ -30,13 +30,7 @@ test "a firm with a low rate takes a detour, where one with a high rate pays a f
 }
 
 test "a quote includes the fines of a rival that it holds up" {
-  town = Town {
-    jobs: [
-      move(1, "E1", "E6", rooms: 8),
-      move(2, "C1", "E1", due: 532),
-      move(3, "E4", "E3", due: 496),
-    ],
-  }
+  town = holdup_town()
 
   // Ox is only just in time, so it's late by the 8 minutes that job 3 takes on the way to job 1.
   found = your_quote(day_of(town, you: "+1 -1", ox: "+2 -2"), 3)
@@ -53,7 +47,7 @@ test "there's no quote until someone has been hired to empty the home" {
 }
 
 test "a quote in a supposed day has the old home emptied as planned, unless it loads that job" {
-  town = Town { jobs: [move(1, "E4", "A1", rooms: 2, ready: 600), move(2, "E3", "E4", due: 600)] }
+  town = waiting_town()
   supposed = day_of(town, "+1 -1").without(town.jobs[0]) else panic("this job is on a route")
   moving_in = your_quote(supposed, 2)
   expect moving_in.day.trips.you[1].starts == 608 and moving_in.own_fines == 24

@@ -1,16 +1,10 @@
 import random
-import ./samples { at, blocks_apart, day_of, minutes_in, move, number_in }
 import ./town { Place, Town }
+import ./testing/printed { blocks_apart, minutes_in, number_in }
+import ./testing/towns { at, day_of, move, waiting_town }
 
 test "the diary tells the firms' day in order, with empty miles, waits and fines" {
-  town = Town {
-    jobs: [
-      move(1, "E4", "A1", rooms: 2, ready: 600),
-      move(2, "E3", "E4", due: 600),
-      move(3, "C4", "C2"),
-    ],
-  }
-
+  town = Town { jobs: waiting_town().jobs + [move(3, "C4", "C2")] }
   expect diary(day_of(town, "+2 -2", "+3 +1 -1 -3")) == """
     08:08-08:12  You load Baptiste at E3 after 2 empty miles.
     08:08-08:12  Ox loads Chen at C4 after 2 empty miles.

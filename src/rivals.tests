@@ -1,7 +1,7 @@
 import ./auction { Bids }
 import ./firms { ByFirm }
-import ./samples { move }
 import ./town { Town }
+import ./testing/towns { move }
 
 fn bid_in(market: Market, rival: Rival) -> Bid { rival.bid(market, Gossip.new(), 10, 5) }
 

@@ -1,6 +1,9 @@
 import random
-import ./samples { at, bid_of, bill, blocks_apart, day_of, minutes_in, model_cost, move, number_in }
 import ./town { Town }
+import ./testing/games { bid_of }
+import ./testing/pricing { bill, model_cost }
+import ./testing/printed { blocks_apart, minutes_in, number_in }
+import ./testing/towns { at, day_of, holdup_town }
 
 // Adds up the miles in the first column of a printed route.
 fn printed_miles(text: Str) -> Int {
@@ -245,14 +248,7 @@ test "the savings that are shown are the three largest that winning brings to th
 }
 
 test "a quote's own fines and its rivals' are shown apart" {
-  town = Town {
-    jobs: [
-      move(1, "E1", "E6", rooms: 8),
-      move(2, "C1", "E1", due: 532),
-      move(3, "E4", "F4", due: 494),
-    ],
-  }
-
+  town = holdup_town(is_detour: true)
   found = quote(day_of(town, "+1 -1", "+2 -2"), :you, 9, town.jobs[2]) else panic("this job fits")
   expect priced_route(found, town.jobs[2]).lines()[0]
     == "Your extra cost is $54 (2 more miles at $9, $4 in fines, $32 for holding up rivals), by this route:"

@@ -1,5 +1,5 @@
-import ./samples { day_of, move }
 import ./town { Town }
+import ./testing/towns { day_of, move }
 
 test "the map shows the yards, the homes and the route" {
   town = Town { jobs: [move(1, "G4", "J6"), move(2, "A1", "G4")] }

@@ -1,8 +1,7 @@
-import ./samples { day_of, move }
-import ./town { Town }
+import ./testing/towns { day_of, waiting_town }
 
 test "a timetable shows the load, the waiting and the lateness" {
-  town = Town { jobs: [move(1, "E4", "A1", rooms: 2, ready: 600), move(2, "E3", "E4", due: 600)] }
+  town = waiting_town()
   expect timetable(day_of(town, "+2 -2", "+1 -1"), :you, town.jobs[1]) == """
        Miles  To  Time         Work               Aboard
     *      2  E3  08:08-08:12  load 2 Baptiste         1

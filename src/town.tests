@@ -1,4 +1,4 @@
-import ./samples { at, move }
+import ./testing/towns { at, move }
 
 test "wagons keep to the streets" {
   expect miles_between(at("A1"), at("J6")) == 14
