@@ -1,5 +1,5 @@
 import ./town { job_count }
-import ./testing/games { bid_of }
+import ./testing/games { Player, Turn, bid_of, random_turns }
 import ./testing/pricing { bill, model_cost }
 
 test "whatever you bid, each firm makes its winning bids less their quotes" (
@@ -88,42 +88,40 @@ fn model_bid(game: Game, job: Job, firm: Firm, other: Firm, margin: Int) -> Int?
 
 test "in an offer, the rivals bid as a plain model does, and the profits move as they must" {
   var passes = 0, free = 0, handovers = 0
-  for seed in 0..200 {
-    var rng = random.new(seed), game = Game.new(u64(seed)), wanted = List<(Int, Int)>()
-    while not game.is_over() {
-      for job in copy game.market.day.town.jobs {
-        if game.market.refusal(job) is not none or rng.chance(0.8) { continue }
-        before = game
-        sale = game.farm_out(job, rng.below(400))
-        (ox_margin, swift_margin) = wanted[job.number - 1]
-        expect sale.bids.ox == model_bid(before, job, :ox, :swift, ox_margin)
-        expect sale.bids.swift == model_bid(before, job, :swift, :ox, swift_margin)
-        expect game.gossip == before.gossip
-
-        var gains = ByFirm { you: 0, ox: 0, swift: 0 }
-        if sale.winner != :you {
-          supposed = before.offer(job).day
-          rate = game.rates.you
-          saved = bill(before.market.day, :you, rate) - bill(supposed, :you, rate)
-          cost = model_cost(supposed, job, sale.winner, game.rates.of(sale.winner))
-            else panic("the taker fits the job")
-          gains.you = saved - sale.price
-          gains.of(sale.winner) = sale.price - cost
-          expect game.handovers.last() == Handover { sale, saved, cost }
-          handovers += 1
-        }
-
-        for firm in Firm.all {
-          expect game.profit(firm) - before.profit(firm) == gains.of(firm)
-        }
-
-        passes += [sale.bids.ox, sale.bids.swift].count(bid => bid is none)
-        free += [sale.bids.ox, sale.bids.swift].count(bid => bid == 0)
+  for seed in 0..400 {
+    var wanted = List<(Int, Int)>()
+    for turn in random_turns(u64(seed), Player { bid_chance: 0.6, offer_chance: 0.2 }) {
+      Turn { before, sale, after, .. } = turn
+      job = sale.job
+      if not turn.is_offer {
+        wanted.push((before.margin(:ox, job), before.margin(:swift, job)))
+        continue
       }
 
-      next = game.market.unsold()[0]
-      wanted.push((game.margin(:ox, next), game.margin(:swift, next)))
-      _ = game.bid(if rng.chance(0.6) { 0 } else { none })
+      (ox_margin, swift_margin) = wanted[job.number - 1]
+      expect sale.bids.ox == model_bid(before, job, :ox, :swift, ox_margin)
+      expect sale.bids.swift == model_bid(before, job, :swift, :ox, swift_margin)
+      expect after.gossip == before.gossip
+
+      var gains = ByFirm { you: 0, ox: 0, swift: 0 }
+      if turn.is_handover() {
+        supposed = before.offer(job).day
+        rate = before.rates.you
+        saved = bill(before.market.day, :you, rate) - bill(supposed, :you, rate)
+        cost = model_cost(supposed, job, sale.winner, before.rates.of(sale.winner))
+          else panic("the taker fits the job")
+        gains.you = saved - sale.price
+        gains.of(sale.winner) = sale.price - cost
+        expect after.handovers.last() == Handover { sale, saved, cost }
+        handovers += 1
+      }
+
+      for firm in Firm.all {
+        expect after.profit(firm) - before.profit(firm) == gains.of(firm)
+      }
+
+      passes += [sale.bids.ox, sale.bids.swift].count(bid => bid is none)
+      free += [sale.bids.ox, sale.bids.swift].count(bid => bid == 0)
     }
   }
 

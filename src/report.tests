@@ -1,5 +1,6 @@
-import random
+import ./market { Sale }
 import ./town { Place, Town }
+import ./testing/games { Player, game_after, random_turns }
 import ./testing/printed { blocks_apart, minutes_in, number_in }
 import ./testing/towns { at, day_of, move, waiting_town }
 
@@ -20,8 +21,7 @@ test "the diary tells the firms' day in order, with empty miles, waits and fines
 }
 
 test "firms with the same profit share the day" {
-  var game = Game.new(1)
-  while not game.is_over() { _ = game.bid(0) }
+  game = game_after(1, [some(0); 12])
   expect moving_day(game).ends_with("\nOx and Swift share the day, with $0 each.\n")
 }
 
@@ -166,31 +166,21 @@ test "the true costs that are printed are each firm's own quotes, and explain it
   expect figures(text, "Profit") == profits
 }
 
-// Returns the game after these bids of $0 and passes.
-fn game_after(seed: u64, wins: [Bool]) -> Game {
-  var game = Game.new(seed)
-  for should_win in wins {
-    _ = game.bid(if should_win { 0 } else { none })
-  }
-
-  game
-}
-
 test "the fines that a handover spares a rival, or adds to yours, go under Holdups" {
   // Swift is spared the $200 fine that it had priced into its bid, and you're credited with that.
-  var game = game_after(30, [true, true, false])
+  var game = game_after(30, [0, 0, none])
   expect game.profit(:swift) == -27
   _ = game.farm_out(game.market.job(1), 400)
   expect game.profit(:swift) == -27 and figures(books(game), "Holdups") == [200, 0, -200]
 
-  game = game_after(18, [true, true, false])
+  game = game_after(18, [0, 0, none])
   _ = game.farm_out(game.market.job(1), 249)
   expect game.handovers.map(handover => (handover.saved, handover.cost)) == [(250, 222)]
   expect figures(books(game), "Holdups") == [62, -62, 0]
 }
 
 test "a taker's cost is printed even if it's below $0" {
-  var game = game_after(30, [true, true, false])
+  var game = game_after(30, [0, 0, none])
   _ = game.farm_out(game.market.job(2), 0)
   expect game.handovers.map(handover_line)
     == ["Swift took over job 2 for $0. It saved you $298, and cost Swift -$68.\n"]
@@ -201,24 +191,23 @@ test "after any offers, the printed day keeps the rules, and the printed deals e
   seed: u64,
   eagerness: u8,
 ) {
-  var rng = random.new(seed), game = Game.new(seed), movers = List<Firm>(), told = List<Text>()
-  var fees = [0, 0, 0], farmed_out = [0, 0, 0]
-  while not game.is_over() {
-    for job in game.market.day.town.jobs.reversed() {
-      if game.market.refusal(job) is not none or rng.below(256) >= eagerness { continue }
-      resale = game.farm_out(job, rng.below(500))
-      if resale.winner == :you { continue }
-      movers[job.number - 1] = resale.winner
-      farmed_out[0] -= resale.price
-      farmed_out[Int(resale.winner)] += resale.price
-      told.push("{resale.winner.title} took over job {job.number} for {dollars(resale.price)}. ")
+  player = Player { bid_chance: 0.5, highest_bid: 40, offer_chance: F64(eagerness) / 256.0 }
+  turns = random_turns(seed, player)
+  var movers = List<Firm>(), told = List<Text>(), fees = [0, 0, 0], farmed_out = [0, 0, 0]
+  for turn in turns {
+    Sale { job, winner, price, .. } = turn.sale
+    if not turn.is_offer {
+      movers.push(winner)
+      fees[Int(winner)] += price
+    } else if turn.is_handover() {
+      movers[job.number - 1] = winner
+      farmed_out[0] -= price
+      farmed_out[Int(winner)] += price
+      told.push("{winner.title} took over job {job.number} for {dollars(price)}. ")
     }
-
-    sale = game.bid(if rng.chance(0.5) { 20 } else { none })
-    movers.push(sale.winner)
-    fees[Int(sale.winner)] += sale.price
   }
 
+  game = turns[turns.size - 1].after
   text = moving_day(game)
   tallies = follow_diary(text, game, movers)
   expect figures(text, "Miles") == tallies.map(tally => tally.miles)

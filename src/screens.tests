@@ -1,6 +1,8 @@
-import random
 import ./town { Town }
-import ./testing/games { bid_of }
+import ./testing/games {
+  Offset, Player, Turn, bid_of, bid_to_match, game_after, offerable, random_turns,
+  turns_in_first_towns,
+}
 import ./testing/pricing { bill, model_cost }
 import ./testing/printed { blocks_apart, minutes_in, number_in }
 import ./testing/towns { at, day_of, holdup_town }
@@ -84,14 +86,6 @@ fn after(text: Str, label: Str) -> Text {
   rest.lines()[0]
 }
 
-// Returns the lower of the rivals' sealed bids, by passing in a copy of the game.
-fn bid_to_match(game: Game) -> Int {
-  var trial = copy game
-  trial.bid(none).price
-}
-
-type Offset = Int where -1 <= it <= 1  // With this, a bid just wins, ties or just loses.
-
 test "the tie order that's shown is the one that settles the tie" (
   seed: u64,
   offsets: [Offset; job_count],
@@ -166,9 +160,7 @@ test "each cost on the job list is the one that its quote gives a route for" (
 }
 
 test "the job list gives each job's terms, and who won it or what it would cost" {
-  var game = Game.new(1)
-  _ = game.bid(none)
-  _ = game.bid(0)
+  game = game_after(1, [none, 0])
   expect job_list(game) == """
     Job  Family    Move      Rooms  Window       After  Standing
       1  Abbott    H6 to C5      5  09:30-12:00         Swift won at $127
@@ -214,9 +206,7 @@ test "your profit moves by your bid less the cost that you were shown, and by no
 }
 
 test "the map has the route that you'd get by winning, and leaves out the rivals' jobs" {
-  var game = Game.new(1)
-  _ = game.bid(none)
-  _ = game.bid(0)
+  var game = game_after(1, [none, 0])
   shown = map(game)
   _ = game.bid(0)
   expect shown.starts_with(street_map(game.market.day, :you, game.market.day.town.jobs[1..]))
@@ -269,7 +259,7 @@ test "of equally cheap routes, a quote loads earliest, and then unloads earliest
   ]
 
   for (seed, cost, stops, other_route) in cases {
-    game = after_passes(seed, 0)
+    game = game_after(seed, [0])
     shown = job_quote(game, 2)
     expect shown.contains("Your extra cost is ${cost} (") and printed_stops(shown) == stops
 
@@ -281,22 +271,13 @@ test "of equally cheap routes, a quote loads earliest, and then unloads earliest
 }
 
 test "a job is described with its terms, and with the firm that empties its new home" {
-  var game = Game.new(1)
-  _ = game.bid(none)
+  game = game_after(1, [none])
   expect job_quote(game, 1) == "Job 1 went to Swift for $127.\n"
   expect job_quote(game, 12).starts_with("""
     Levy: 2 rooms from F4 to H6, between 09:30 and 12:15.
     Abbott must leave H6 first (job 1, won by Swift).
 
     """)
-}
-
-// Returns the game after a bid of $0 and these passes.
-fn after_passes(seed: u64, passes: Int) -> Game {
-  var game = Game.new(seed)
-  _ = game.bid(0)
-  for _ in 0..passes { _ = game.bid(none) }
-  game
 }
 
 // Returns the holdup lines of a printed quote, which have to come straight after its timetable.
@@ -334,7 +315,7 @@ test "a quote names each rival's job whose fine it raises" {
   ]
 
   for (seed, passes, cost, lines) in cases {
-    game = after_passes(seed, passes)
+    game = game_after(seed, [some(0)] + List.filled(passes, none))
     for shown in [next_job(game), job_quote(game, passes + 2)] {
       expect shown.contains("Your extra cost is ${cost} (") and holdup_lines(shown) == lines
     }
@@ -342,7 +323,7 @@ test "a quote names each rival's job whose fine it raises" {
 }
 
 test "a quote that supposes a win compares its holdups with the day after that win" {
-  shown = job_quote(after_passes(132, 3), 12)
+  shown = job_quote(game_after(132, [0, none, none, none]), 12)
   (now, some(supposed)) =
     shown.cut_text("Suppose that you win job 5 first.\n") else panic("the saving is shown")
   expect now.contains("Your extra cost is $192 (") and holdup_lines(now).is_empty()
@@ -417,34 +398,28 @@ test "the holdup lines are right in the first towns" {
   expect List.filled_by(60, seed => check_holdups(u64(seed), wins)).sum() >= 10
 }
 
-// Returns the lower of the rivals' sealed bids in an offer, or the most there is if both pass.
-fn offer_to_match(game: Game, job: Job) -> Int {
-  var trial = copy game
-  trial.farm_out(job, Int.max_value()).price
-}
-
 // Returns the amount just before this label in a line, or 0 if the label isn't there.
 fn amount_before(line: Str, label: Str) -> Int {
   (start, rest) = line.cut_text(label)
   if rest is none { 0 } else { number_in(start.words().last() else "") }
 }
 
-// Offers the job with a bid near the rivals' lowest, checks what's printed and returns the opening.
-fn check_offer(edit game: Game, job: Job, offset: Offset) -> Text {
-  before = game
-  shown = job_offer(game, job.number)
+// Checks what's printed when you look at the offer and when you make it, and returns the latter.
+fn check_offer(turn: Turn) -> Text {
+  Turn { before, sale, after: game, .. } = turn
+  job = sale.job
+  shown = job_offer(before, job.number)
   heading = shown.lines()[0]
   saving = number_in(after(shown, " you save "))
-  fewer = printed_miles(your_route(game)) - printed_miles(shown)
-  own = fewer * game.rates.you + amount_before(heading, " in fines")
-  expect heading.contains("({fewer} fewer miles at ${game.rates.you}")
+  fewer = printed_miles(your_route(before)) - printed_miles(shown)
+  own = fewer * before.rates.you + amount_before(heading, " in fines")
+  expect heading.contains("({fewer} fewer miles at ${before.rates.you}")
   expect not heading.contains(", $0 ")
-  expect own == price_of(your_route(game), game) - price_of(shown, game)
+  expect own == price_of(your_route(before), before) - price_of(shown, before)
   expect saving == own + amount_before(heading, " for holding up rivals")
 
   ties =
-    after(next_job(game), "Tie order: ").trim_suffix(".").split_text(", ").map(each => "{each}")
-  sale = game.farm_out(job, max(min(offer_to_match(game, job), 9999) + offset, 0))
+    after(next_job(before), "Tie order: ").trim_suffix(".").split_text(", ").map(each => "{each}")
   lowest = Firm.all.filter(firm => sale.bids.of(firm) == sale.price).map(firm => firm.title)
   expect ties.first_where(title => lowest.has(title)) == sale.winner.title
 
@@ -470,15 +445,10 @@ fn check_offer(edit game: Game, job: Job, offset: Offset) -> Text {
 
 test "an offer's saving is that of its printed route, and a handover brings you that less the bid" {
   var openings = ""
-  for seed in 0..100 {
-    var rng = random.new(seed), game = Game.new(u64(seed))
-    for _ in 1..job_count {
-      _ = game.bid(if rng.chance(0.4) { 0 } else { none })
-      offerable = game.market.day.town.jobs.filter(job => game.market.refusal(job) is none)
-      expect prompt(game).contains("offer N") == not offerable.is_empty()
-      job = rng.choice(offerable) else continue
-      if rng.chance(0.4) { openings += check_offer(edit game, job, rng.between(-1, 1)) }
-    }
+  player = Player { bid_chance: 0.4, offer_chance: 0.4, offers_close: true }
+  for turn in turns_in_first_towns(100, player) {
+    expect prompt(turn.before).contains("offer N") == not offerable(turn.before).is_empty()
+    if turn.is_offer { openings += check_offer(turn) }
   }
 
   // Each of the rarer wordings was among those checked.
@@ -519,18 +489,10 @@ fn model_warnings(game: Game, offered: Job) -> List<(Int, Int)> {
   copy (up + others.sorted_by(((number, rise)) => (-rise, number))).first_items(3)
 }
 
-// Plays the first towns with random wins and handovers, and at each prompt, looks at one of the
-// jobs that you may offer.
+// Plays the first towns at random, and at each prompt, looks at each job that you may offer.
 fn look_at_offers(towns: Int, look: fn(Game, Job)) {
-  for seed in 0..towns {
-    var rng = random.new(seed), game = Game.new(u64(seed))
-    for _ in 1..job_count {
-      _ = game.bid(if rng.chance(0.4) { 0 } else { none })
-      offerable = game.market.day.town.jobs.filter(job => game.market.refusal(job) is none)
-      job = rng.choice(offerable) else continue
-      look(game, job)
-      if rng.chance(0.2) { _ = game.farm_out(job, rng.below(400)) }
-    }
+  for turn in turns_in_first_towns(towns, Player { bid_chance: 0.4, offer_chance: 0.1 }) {
+    for job in offerable(turn.before) { look(turn.before, job) }
   }
 }
 
@@ -611,28 +573,23 @@ fn check_score(game: Game, sold: Int, jobs: [Int], takings: [Int]) {
 
 test "at every prompt, the score agrees with the routes and the opened bids" {
   var handovers = 0, held_up = 0
+  player = Player { bid_chance: 0.6, highest_bid: 150, offer_chance: 0.2 }
   for seed in 0..60 {
-    var rng = random.new(seed), game = Game.new(u64(seed)), jobs = [0, 0, 0], takings = [0, 0, 0]
-    for sold in 0..job_count {
-      check_score(game, sold, jobs, takings)
-      offerable = game.market.day.town.jobs.filter(job => game.market.refusal(job) is none)
-      if rng.choice(offerable) is some(job) and rng.chance(0.3) {
-        resale = game.farm_out(job, rng.below(400))
-        if resale.winner != :you {
-          jobs[0] -= 1
-          jobs[Int(resale.winner)] += 1
-          takings[0] -= resale.price
-          takings[Int(resale.winner)] += resale.price
-          handovers += 1
-        }
-
-        check_score(game, sold, jobs, takings)
+    var sold = 0, jobs = [0, 0, 0], takings = [0, 0, 0]
+    for turn in random_turns(u64(seed), player) {
+      check_score(turn.before, sold, jobs, takings)
+      jobs[Int(turn.sale.winner)] += 1
+      takings[Int(turn.sale.winner)] += turn.sale.price
+      if turn.is_offer {
+        // The job and the price come from you, so this changes nothing if you're the winner.
+        jobs[0] -= 1
+        takings[0] -= turn.sale.price
+      } else {
+        sold += 1
+        if turn.before.market.holdups.you != 0 { held_up += 1 }
       }
 
-      if game.market.holdups.you != 0 { held_up += 1 }
-      sale = game.bid(if rng.chance(0.6) { rng.below(150) } else { none })
-      jobs[Int(sale.winner)] += 1
-      takings[Int(sale.winner)] += sale.price
+      if turn.is_handover() { handovers += 1 }
     }
   }
 

@@ -1,3 +1,5 @@
+import ./testing/games { game_after }
+
 test "firms with equal profits stand in the order You, Ox, Swift" {
   var game = Game.new(4)
   expect standings(game).map(row => row.firm) == [:you, :ox, :swift]
@@ -6,8 +8,7 @@ test "firms with equal profits stand in the order You, Ox, Swift" {
 }
 
 test "a job that's handed over is the taker's, whose miles are priced at the gossip's rate" {
-  var game = Game.new(4)
-  _ = game.bid(100)
+  var game = game_after(4, [100])
   _ = game.farm_out(game.market.job(1), 150)
   expect (game.rates.swift, game.gossip.rate(:swift)) == (9, 11)
   expect standings(game) == [
@@ -18,8 +19,7 @@ test "a job that's handed over is the taker's, whose miles are priced at the gos
 }
 
 test "a rival stands where its guessed profit puts it, even if its true one is above yours" {
-  var game = Game.new(4)
-  for _ in 0..2 { _ = game.bid(none) }
+  game = game_after(4, [none, none])
   expect game.profit(:ox) == 13
   expect standings(game).map(row => (row.firm, row.profit)) == [(:swift, 62), (:you, 0), (:ox, -1)]
 }
