@@ -16,15 +16,15 @@ pub table Bids.of(self, firm: Firm) -> Bid? {
 
 // Lists the firms in the order in which they win ties: fewest jobs first, and then as they're
 // listed.
-pub fn tie_order(jobs_won: ByFirm<Int>) -> List<Firm> {
+pub fn tie_order(jobs_held: ByFirm<Int>) -> List<Firm> {
   claim result.size == 3 and every firm: Firm { result.has(firm) }
-  claim wins_tie(jobs_won, result[0], result[1]) and wins_tie(jobs_won, result[1], result[2])
+  claim wins_tie(jobs_held, result[0], result[1]) and wins_tie(jobs_held, result[1], result[2])
 
-  Firm.all.sorted_by(firm => jobs_won.of(firm))
+  Firm.all.sorted_by(firm => jobs_held.of(firm))
 }
 
 // Returns the winner, and its bid.
-pub fn lowest_bid(bids: Bids, jobs_won: ByFirm<Int>) -> (Firm, Bid) {
+pub fn lowest_bid(bids: Bids, jobs_held: ByFirm<Int>) -> (Firm, Bid) {
   claim bids.of(result.0) == result.1
 
   // The winner is paid its own bid, and no bid is lower, whatever `Bids.of` may say.
@@ -40,16 +40,16 @@ pub fn lowest_bid(bids: Bids, jobs_won: ByFirm<Int>) -> (Firm, Bid) {
   }
 
   claim every other: Firm {
-    if other != result.0 and bids.of(other) == result.1 { wins_tie(jobs_won, result.0, other) }
+    if other != result.0 and bids.of(other) == result.1 { wins_tie(jobs_held, result.0, other) }
   }
 
   price = Firm.all.filter_map(firm => bids.of(firm)).min() else panic("somebody bids")
-  winner = tie_order(jobs_won).first_where(firm => bids.of(firm) == price)
+  winner = tie_order(jobs_held).first_where(firm => bids.of(firm) == price)
     else panic("the lowest bid is somebody's")
   (winner, price)
 }
 
-spec fn wins_tie(jobs_won: ByFirm<Int>, firm: Firm, other: Firm) -> Bool {
-  jobs_won.of(firm) < jobs_won.of(other)
-    or (jobs_won.of(firm) == jobs_won.of(other) and Int(firm) < Int(other))
+spec fn wins_tie(jobs_held: ByFirm<Int>, firm: Firm, other: Firm) -> Bool {
+  jobs_held.of(firm) < jobs_held.of(other)
+    or (jobs_held.of(firm) == jobs_held.of(other) and Int(firm) < Int(other))
 }

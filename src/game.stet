@@ -6,7 +6,7 @@ import ./firms { ByFirm, Firm }
 import ./gossip { Gossip }
 import ./leases
 import ./market { Market, Sale, gain }
-import ./offers { Offer }
+import ./offers { OfferPreview }
 import ./quotes { Quote, added_cost }
 import ./rivals { Margin, Rival, fattest_margin, thinnest_margin }
 import ./town { Job }
@@ -56,7 +56,7 @@ pub fn Game.next_quote(self, firm: Firm) -> Quote {
   @market.next_quote(firm, @rates.of(firm))
 }
 
-pub fn Game.offer(self, job: Job) -> Offer { Offer.new(@market.day, job) }
+pub fn Game.preview_offer(self, job: Job) -> OfferPreview { OfferPreview.new(@market.day, job) }
 
 pub fn Game.profit(self, firm: Firm) -> Int { @market.profit(firm, @rates.of(firm)) }
 
@@ -78,8 +78,8 @@ fn Game.sealed_bid(self, rival: Rival) -> Bid {
   rival.bid(@market, @gossip, @rates.of(rival.firm), @margin(rival, @market.unsold()[0]))
 }
 
-fn Game.sealed_takeover_bid(self, rival: Rival, job: Job) -> Bid? {
-  rival.takeover_bid(@offer(job), @gossip, @rates.of(rival.firm), @margin(rival, job))
+fn Game.sealed_handover_bid(self, rival: Rival, job: Job) -> Bid? {
+  rival.handover_bid(@preview_offer(job), @gossip, @rates.of(rival.firm), @margin(rival, job))
 }
 
 // Whether two games agree in all that's public, and in this firm's rate. They may differ in the
@@ -107,11 +107,11 @@ pub proof fn rates_are_secret(a: Game, b: Game) {
 pub proof fn offers_are_sealed(a: Game, b: Game, job: Job) {
   require job.number <= a.market.sales.size
   claim if look_alike(a, b, :ox) and same_margin(a, b, job.number - 1, 0) {
-    a.sealed_takeover_bid(:ox, job) == b.sealed_takeover_bid(:ox, job)
+    a.sealed_handover_bid(:ox, job) == b.sealed_handover_bid(:ox, job)
   }
 
   claim if look_alike(a, b, :swift) and same_margin(a, b, job.number - 1, 1) {
-    a.sealed_takeover_bid(:swift, job) == b.sealed_takeover_bid(:swift, job)
+    a.sealed_handover_bid(:swift, job) == b.sealed_handover_bid(:swift, job)
   }
 }
 
@@ -130,11 +130,11 @@ pub fn Game.bid(edit self, yours: Bid?) -> Sale {
 
   // The next job goes to the lowest of those bids, and the winner takes the route that it was
   // quoted.
-  claim (result.winner, result.price) == lowest_bid(result.bids, (old self).market.jobs_won())
+  claim (result.winner, result.price) == lowest_bid(result.bids, (old self).market.jobs_held())
   claim result.job == (old self).market.unsold()[0]
   claim @market.sales == (old self).market.sales + [result]
   claim @market.day == (old self).next_quote(result.winner).day
-  claim @market.resales == (old self).market.resales and @handovers == old @handovers
+  claim @market.offers == (old self).market.offers and @handovers == old @handovers
   claim @rates == old @rates
 
   // The winner gains its bid less its quote, and nobody else gains or loses a dollar.
@@ -166,20 +166,20 @@ pub fn Game.bid(edit self, yours: Bid?) -> Sale {
 }
 
 // Opens the three bids for a job that you offer. Yours is the most that you'll pay.
-pub fn Game.farm_out(edit self, job: Job, yours: Bid) -> Sale {
+pub fn Game.offer(edit self, job: Job, yours: Bid) -> Sale {
   require @market.refusal(job) is none
-  spec offered = (old self).offer(job)
+  spec promised = (old self).preview_offer(job)
 
   // The rivals' bids were settled before yours was known.
   claim result.bids == Bids {
     you: yours,
-    ox: (old self).sealed_takeover_bid(:ox, job),
-    swift: (old self).sealed_takeover_bid(:swift, job),
+    ox: (old self).sealed_handover_bid(:ox, job),
+    swift: (old self).sealed_handover_bid(:swift, job),
   }
 
   // The lowest of those bids wins, with the job still counted as yours.
-  claim (result.winner, result.price) == lowest_bid(result.bids, (old self).market.jobs_won())
-  claim result.job == job and @market.resales == (old self).market.resales + [result]
+  claim (result.winner, result.price) == lowest_bid(result.bids, (old self).market.jobs_held())
+  claim result.job == job and @market.offers == (old self).market.offers + [result]
 
   // Nothing else is sold, and the gossip learns nothing.
   claim @market.sales == (old self).market.sales and @true_costs == old @true_costs
@@ -194,18 +194,18 @@ pub fn Game.farm_out(edit self, job: Job, yours: Bid) -> Sale {
 
   // Otherwise you gain your saving less the winning bid.
   claim if result.winner != :you {
-    gain(old @market, @market, :you, @rates) == offered.saving(@rates.you) - result.price
+    gain(old @market, @market, :you, @rates) == promised.saving(@rates.you) - result.price
   }
 
   // The taker takes the route that it was quoted, and gains its bid less that quote. The saving and
   // the quote are kept for the end of the day.
   claim if result.winner != :you {
-    offered.quote(result.winner, @rates.of(result.winner)) is some(found)
+    promised.quote(result.winner, @rates.of(result.winner)) is some(found)
       and @market.day == found.day
       and gain(old @market, @market, result.winner, @rates) == result.price - found.cost()
       and @handovers
         == old @handovers
-          + [Handover { sale: result, saved: offered.saving(@rates.you), cost: found.cost() }]
+          + [Handover { sale: result, saved: promised.saving(@rates.you), cost: found.cost() }]
   }
 
   // A rival that doesn't win neither gains nor loses.
@@ -215,19 +215,19 @@ pub fn Game.farm_out(edit self, job: Job, yours: Bid) -> Sale {
   // No rival is ever the worse for an offer, and nor are you if you bid no more than your saving.
   claim gain(old @market, @market, :ox, @rates) >= 0
   claim gain(old @market, @market, :swift, @rates) >= 0
-  claim gain(old @market, @market, :you, @rates) >= min(offered.saving(@rates.you) - yours, 0)
+  claim gain(old @market, @market, :you, @rates) >= min(promised.saving(@rates.you) - yours, 0)
 
-  offer = @offer(job)
+  preview = @preview_offer(job)
   bids = Bids {
     you: yours,
-    ox: @sealed_takeover_bid(:ox, job),
-    swift: @sealed_takeover_bid(:swift, job),
+    ox: @sealed_handover_bid(:ox, job),
+    swift: @sealed_handover_bid(:swift, job),
   }
 
-  sale = @market.resell(job, bids, @rates)
+  sale = @market.offer(job, bids, @rates)
   if sale.winner != :you {
-    taken = offer.quote(sale.winner, @rates.of(sale.winner)) else panic("the taker fits the job")
-    @handovers.push(Handover { sale, saved: offer.saving(@rates.you), cost: taken.cost() })
+    taken = preview.quote(sale.winner, @rates.of(sale.winner)) else panic("the taker fits the job")
+    @handovers.push(Handover { sale, saved: preview.saving(@rates.you), cost: taken.cost() })
   }
 
   sale

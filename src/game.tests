@@ -72,7 +72,7 @@ test "a rival's margin can't be read from its last one, or from the other rival'
 }
 
 fn model_bid(game: Game, job: Job, firm: Firm, other: Firm, margin: Int) -> Int? {
-  supposed = game.offer(job).day
+  supposed = game.preview_offer(job).day
   cost = try model_cost(supposed, job, firm, game.rates.of(firm))
   your_rate = game.gossip.rate(:you)
   var guesses: List<Int> = [
@@ -105,7 +105,7 @@ test "in an offer, the rivals bid as a plain model does, and the profits move as
 
       var gains = ByFirm { you: 0, ox: 0, swift: 0 }
       if turn.is_handover() {
-        supposed = before.offer(job).day
+        supposed = before.preview_offer(job).day
         rate = before.rates.you
         saved = bill(before.market.day, :you, rate) - bill(supposed, :you, rate)
         cost = model_cost(supposed, job, sale.winner, before.rates.of(sale.winner))

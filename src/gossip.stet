@@ -3,7 +3,7 @@ import ./auction { Bids }
 import ./costs { Rate, highest_rate, lowest_rate }
 import ./firms { ByFirm, Firm }
 import ./market { Market }
-import ./offers { Offer }
+import ./offers { OfferPreview }
 
 const usual_margin = 12         // A losing bid is taken to be about this far above its firm's cost.
 const fewest_telling_miles = 4  // A bid for a shorter detour is mostly margin.
@@ -29,8 +29,8 @@ pub fn Gossip.cost(self, market: Market, firm: Firm) -> Int {
 }
 
 // Guesses what it would cost a rival to take over the job. Returns none if it can't fit it.
-pub fn Gossip.takeover_cost(self, offer: Offer, firm: Firm) -> Int? {
-  offer.quote(firm, @rate(firm)).map(found => found.cost())
+pub fn Gossip.handover_cost(self, preview: OfferPreview, firm: Firm) -> Int? {
+  preview.quote(firm, @rate(firm)).map(found => found.cost())
 }
 
 // Learns from the losing bids for the market's next job. A winning bid says little, since a firm

@@ -1,4 +1,7 @@
 // What every firm can see: the jobs sold so far, and the routes. No firm's rate is kept here.
+//
+// Each job has one sale. You may put a job that you've won up for bids again, which is an offer.
+// If a rival wins that, it's a handover, and the rival is the job's taker.
 import ./auction { Bid, Bids, lowest_bid }
 import ./costs { Rate, fines, miles, same_route_same_miles }
 import ./day {
@@ -6,12 +9,13 @@ import ./day {
   rooms_on,
 }
 import ./firms { ByFirm, Firm }
-import ./offers { Offer }
+import ./offers { OfferPreview }
 import ./quotes { Quote, added_cost, adds_job, all_fines, quote, takes_on }
 import ./town { Job, JobNumber, Place, Town }
 
 part proofs/market
 
+// The opened bids for a job, at its sale or in an offer.
 pub data Sale { job: Job, bids: Bids, winner: Firm, price: Bid }
 
 // Why you can't offer a job.
@@ -21,7 +25,7 @@ pub type Market {
   pub readonly day: Day,
   pub readonly sales: List<Sale>,
   // How each of your offers ended, in the order made. If you're the winner, you kept the job.
-  pub readonly resales: List<Sale>,
+  pub readonly offers: List<Sale>,
   // What each firm is owed for being held up, less what it owes for holding up the others.
   pub readonly holdups: ByFirm<Int>,
 }
@@ -33,14 +37,14 @@ pub type Market {
   claim @sales.size <= @day.town.jobs.size
     and every at, sale in @sales { sale.job == @day.town.jobs[at] }
   // You offer only the jobs that you've won, and each at most once.
-  claim every at, resale in @resales {
-    has_won(@sales, :you, resale.job) and not is_sold(@resales[..at], resale.job)
+  claim every at, offer in @offers {
+    has_won(@sales, :you, offer.job) and not is_offered(@offers[..at], offer.job)
   }
   // A household whose job is sold is loaded once and then unloaded once, by the firm that won it
   // last. No other wagon touches it, and no wagon has any other stop.
   claim every firm: Firm, job: Job {
     work_on(@day.route(firm), job)
-      == if has_job(@sales, @resales, firm, job) { [:load, :unload] } else { [] }
+      == if has_job(@sales, @offers, firm, job) { [:load, :unload] } else { [] }
   }
   // Every wagon comes home empty.
   claim every firm: Firm { rooms_after(@day.trips.of(firm)) == 0 }
@@ -53,19 +57,19 @@ spec fn has_won(sales: [Sale], firm: Firm, job: Job) -> Bool {
   any sale in sales { sale.job == job and sale.winner == firm }
 }
 
-spec fn is_sold(sales: [Sale], job: Job) -> Bool {
-  any sale in sales { sale.job == job }
+spec fn is_offered(offers: [Sale], job: Job) -> Bool {
+  any offer in offers { offer.job == job }
 }
 
-spec fn has_job(sales: [Sale], resales: [Sale], firm: Firm, job: Job) -> Bool {
-  if is_sold(resales, job) { has_won(resales, firm, job) } else { has_won(sales, firm, job) }
+spec fn has_job(sales: [Sale], offers: [Sale], firm: Firm, job: Job) -> Bool {
+  if is_offered(offers, job) { has_won(offers, firm, job) } else { has_won(sales, firm, job) }
 }
 
 pub fn Market.new(town: Town) -> Market {
   // Nobody has a head start.
   claim every firm: Firm, rate: Rate { result.profit(firm, rate) == 0 }
 
-  Market { day: Day.new(town), sales: [], resales: [], holdups: ByFirm { you: 0, ox: 0, swift: 0 } }
+  Market { day: Day.new(town), sales: [], offers: [], holdups: ByFirm { you: 0, ox: 0, swift: 0 } }
 }
 
 pub fn Market.job(self, number: JobNumber) -> Job { @day.town.jobs[number - 1] }
@@ -75,22 +79,22 @@ pub fn Market.unsold(self) -> [Job] { @day.town.jobs[@sales.size..] }
 
 pub fn Market.sale_of(self, job: Job) -> Sale? { @sales.first_where(sale => sale.job == job) }
 
-pub fn Market.resale_of(self, job: Job) -> Sale? { @resales.first_where(sale => sale.job == job) }
+pub fn Market.offer_of(self, job: Job) -> Sale? { @offers.first_where(offer => offer.job == job) }
 
-// Returns the job's resale if a rival won it.
+// Returns the job's offer if a rival won it.
 pub fn Market.handover_of(self, job: Job) -> Sale? {
-  @resales.first_where(sale => sale.job == job and sale.winner != :you)
+  @offers.first_where(offer => offer.job == job and offer.winner != :you)
 }
 
 // Returns the firm that has the job now, or none if it's unsold.
 pub fn Market.mover(self, job: Job) -> Firm? {
-  claim every firm: Firm { (result == firm) == has_job(@sales, @resales, firm, job) }
+  claim every firm: Firm { (result == firm) == has_job(@sales, @offers, firm, job) }
 
-  (@resale_of(job) else @sale_of(job))?.winner
+  (@offer_of(job) else @sale_of(job))?.winner
 }
 
 // A job that's been handed over counts as its taker's.
-pub fn Market.jobs_won(self) -> ByFirm<Int> {
+pub fn Market.jobs_held(self) -> ByFirm<Int> {
   claim every firm: Firm {
     result.of(firm) == @sales.count(sale => @mover(sale.job) == firm)
   }
@@ -107,15 +111,20 @@ pub fn Market.fees(self, firm: Firm) -> Int {
 }
 
 // Returns what a rival is paid for taking over your jobs. For you, it's minus what they're paid.
-pub fn Market.farmed_out(self, firm: Firm) -> Int {
-  @resales.sum(sale => {
+// The books call this "Farmed out".
+pub fn Market.handover_payments(self, firm: Firm) -> Int {
+  @offers.sum(sale => {
     (if sale.winner == firm { sale.price } else { 0 }) - (if firm == :you { sale.price } else { 0 })
   })
 }
 
 // Returns what the firm makes if the day is run as it's now planned.
 pub fn Market.profit(self, firm: Firm, rate: Rate) -> Int {
-  @fees(firm) + @farmed_out(firm) + @holdups.of(firm) - miles(@day, firm) * rate - fines(@day, firm)
+  @fees(firm)
+    + @handover_payments(firm)
+    + @holdups.of(firm)
+    - miles(@day, firm) * rate
+    - fines(@day, firm)
 }
 
 // Quotes the job that's up for bids.
@@ -144,9 +153,9 @@ pub proof fn next_job_fits(market: Market, firm: Firm, rate: Rate) {
 // Gives the next job to the lowest bidder, which takes the route that it was quoted.
 pub fn Market.sell(edit self, bids: Bids, rates: ByFirm<Rate>) -> Sale {
   require not @unsold().is_empty()
-  claim (result.winner, result.price) == lowest_bid(bids, (old self).jobs_won())
+  claim (result.winner, result.price) == lowest_bid(bids, (old self).jobs_held())
   claim result.bids == bids and result.job == (old self).unsold()[0]
-  claim @sales == old @sales + [result] and @resales == old @resales
+  claim @sales == old @sales + [result] and @offers == old @offers
   claim @day == (old self).next_quote(result.winner, rates.of(result.winner)).day
   claim takes_on(old @day, @day, result.winner, result.job)
 
@@ -161,7 +170,7 @@ pub fn Market.sell(edit self, bids: Bids, rates: ByFirm<Rate>) -> Sale {
   claim result.winner == :swift
     or @profit(:swift, rates.swift) == (old self).profit(:swift, rates.swift)
 
-  (winner, price) = lowest_bid(bids, @jobs_won())
+  (winner, price) = lowest_bid(bids, @jobs_held())
   sale = Sale { job: @unsold()[0], bids, winner, price }
   planned = @next_quote(winner, rates.of(winner)).day
   holdups = settle_holdups(@holdups, @day, planned, winner)
@@ -173,7 +182,7 @@ pub fn Market.sell(edit self, bids: Bids, rates: ByFirm<Rate>) -> Sale {
 
   proof moves_one_more(self, planned, sale)
   proof still_ends_empty(@day, planned, winner, sale.job)
-  self = Market { day: planned, sales: @sales + [sale], resales: @resales, holdups }
+  self = Market { day: planned, sales: @sales + [sale], offers: @offers, holdups }
   prove every firm: Firm {
     @fees(firm) == (old self).fees(firm) + if firm == winner { price } else { 0 }
   }
@@ -183,10 +192,10 @@ pub fn Market.sell(edit self, bids: Bids, rates: ByFirm<Rate>) -> Sale {
 
 // Returns none if you may offer the job.
 pub fn Market.refusal(self, job: Job) -> Refusal? {
-  claim (result is none) == (has_won(@sales, :you, job) and not is_sold(@resales, job))
+  claim (result is none) == (has_won(@sales, :you, job) and not is_offered(@offers, job))
 
   if @mover(job) != :you { return :not_yours }
-  if @resale_of(job) is not none { :offered_already } else { none }
+  if @offer_of(job) is not none { :offered_already } else { none }
 }
 
 // Whatever has been sold and handed over, any job that you may offer has a supposed day.
@@ -223,12 +232,12 @@ pub proof fn still_fits(market: Market, supposed: Day, offered: Job, rate: Rate,
 
 // Gives a job that you offer to the lowest bidder. A rival takes the route that it was quoted, and
 // you pay it its bid.
-pub fn Market.resell(edit self, job: Job, bids: Bids, rates: ByFirm<Rate>) -> Sale {
+pub fn Market.offer(edit self, job: Job, bids: Bids, rates: ByFirm<Rate>) -> Sale {
   require @refusal(job) is none
-  spec offer = Offer.new(old @day, job)
-  claim (result.winner, result.price) == lowest_bid(bids, (old self).jobs_won())
+  spec preview = OfferPreview.new(old @day, job)
+  claim (result.winner, result.price) == lowest_bid(bids, (old self).jobs_held())
   claim result.bids == bids and result.job == job
-  claim @sales == old @sales and @resales == old @resales + [result]
+  claim @sales == old @sales and @offers == old @offers + [result]
 
   // If you keep the job, no route changes, and you neither gain nor lose.
   claim if result.winner == :you { @day == old @day }
@@ -237,11 +246,11 @@ pub fn Market.resell(edit self, job: Job, bids: Bids, rates: ByFirm<Rate>) -> Sa
   // Otherwise you gain your saving less the winning bid, and the taker gains that bid less its
   // quote.
   claim if result.winner != :you {
-    gain(old self, self, :you, rates) == offer.saving(rates.you) - result.price
+    gain(old self, self, :you, rates) == preview.saving(rates.you) - result.price
   }
 
   claim if result.winner != :you {
-    offer.quote(result.winner, rates.of(result.winner)) is some(found)
+    preview.quote(result.winner, rates.of(result.winner)) is some(found)
       and @day == found.day
       and gain(old self, self, result.winner, rates) == result.price - found.cost()
   }
@@ -250,55 +259,55 @@ pub fn Market.resell(edit self, job: Job, bids: Bids, rates: ByFirm<Rate>) -> Sa
   claim result.winner == :ox or gain(old self, self, :ox, rates) == 0
   claim result.winner == :swift or gain(old self, self, :swift, rates) == 0
 
-  (winner, price) = lowest_bid(bids, @jobs_won())
+  (winner, price) = lowest_bid(bids, @jobs_held())
   sale = Sale { job, bids, winner, price }
-  if winner == :you { @resales.push(sale) } else { @hand_over(sale, rates) }
+  if winner == :you { @offers.push(sale) } else { @hand_over(sale, rates) }
   sale
 }
 
 // Moves the job from your route to the winner's, by way of the supposed day.
 fn Market.hand_over(edit self, sale: Sale, rates: ByFirm<Rate>) {
-  proved require has_won(@sales, :you, sale.job) and not is_sold(@resales, sale.job)
+  proved require has_won(@sales, :you, sale.job) and not is_offered(@offers, sale.job)
   proved require sale.winner != :you
-  spec offer = Offer.new(old @day, sale.job)
-  claim @sales == old @sales and @resales == old @resales + [sale]
-  claim gain(old self, self, :you, rates) == offer.saving(rates.you) - sale.price
-  claim offer.quote(sale.winner, rates.of(sale.winner)) is some(found)
+  spec promised = OfferPreview.new(old @day, sale.job)
+  claim @sales == old @sales and @offers == old @offers + [sale]
+  claim gain(old self, self, :you, rates) == promised.saving(rates.you) - sale.price
+  claim promised.quote(sale.winner, rates.of(sale.winner)) is some(found)
     and @day == found.day
     and gain(old self, self, sale.winner, rates) == sale.price - found.cost()
   claim sale.winner == :ox or gain(old self, self, :ox, rates) == 0
   claim sale.winner == :swift or gain(old self, self, :swift, rates) == 0
 
   Sale { job, winner, price, .. } = sale
-  offered = Offer.new(@day, job)
-  taken = offered.quote(winner, rates.of(winner)) else panic("a rival that can't fit a job passes")
+  preview = OfferPreview.new(@day, job)
+  taken = preview.quote(winner, rates.of(winner)) else panic("a rival that can't fit a job passes")
 
   // You're credited with the fines that fall as the job leaves your wagon, and the taker answers
   // for all that changes from there.
-  credited = settle_holdups(@holdups, @day, offered.day, :you)
-  holdups = settle_holdups(credited, offered.day, taken.day, winner)
-  proof moves_it_instead(self, offered.day, taken.day, sale)
-  proof ends_empty_without(self, offered.day, job)
-  proof still_ends_empty(offered.day, taken.day, winner, job)
-  proof only_two_wagons_change(self, offered.day, taken.day, sale)
-  prove miles(offered.day, winner) returns _
+  credited = settle_holdups(@holdups, @day, preview.day, :you)
+  holdups = settle_holdups(credited, preview.day, taken.day, winner)
+  proof moves_it_instead(self, preview.day, taken.day, sale)
+  proof ends_empty_without(self, preview.day, job)
+  proof still_ends_empty(preview.day, taken.day, winner, job)
+  proof only_two_wagons_change(self, preview.day, taken.day, sale)
+  prove miles(preview.day, winner) returns _
   prove fines(taken.day, :you) returns _
-  prove taken.cost() == added_cost(offered.day, taken.day, winner, rates.of(winner))
-  self = Market { day: taken.day, sales: @sales, resales: @resales + [sale], holdups }
+  prove taken.cost() == added_cost(preview.day, taken.day, winner, rates.of(winner))
+  self = Market { day: taken.day, sales: @sales, offers: @offers + [sale], holdups }
   proof pays_the_taker(old self, self, sale)
   prove every firm: Firm {
     @holdups.of(firm) - fines(@day, firm)
       == (old @holdups).of(firm)
         - fines(old @day, firm)
-        - (if firm == :you { all_fines(offered.day) - all_fines(old @day) } else { 0 })
-        - (if firm == winner { all_fines(@day) - all_fines(offered.day) } else { 0 })
+        - (if firm == :you { all_fines(preview.day) - all_fines(old @day) } else { 0 })
+        - (if firm == winner { all_fines(@day) - all_fines(preview.day) } else { 0 })
   }
 
   prove every firm: Firm { @fees(firm) == (old self).fees(firm) }
   prove gain(old self, self, :you, rates)
-    == added_cost(offered.day, old @day, :you, rates.you) - price
+    == added_cost(preview.day, old @day, :you, rates.you) - price
   prove gain(old self, self, winner, rates)
-    == price - added_cost(offered.day, @day, winner, rates.of(winner))
+    == price - added_cost(preview.day, @day, winner, rates.of(winner))
 }
 
 // Returns the change in a firm's profit. Only claims use this.

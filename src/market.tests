@@ -33,22 +33,22 @@ test "a handover credits you with the fines that it spares a rival, and can't be
   expect market.holdups == ByFirm { you: -16, ox: 16, swift: 0 }
 
   // Swift has the fewest jobs for the first tie, and the firms are even for the second.
-  expect market.resell(jobs[2], Bids { you: 30, ox: 30, swift: 30 }, rates).winner == :swift
+  expect market.offer(jobs[2], Bids { you: 30, ox: 30, swift: 30 }, rates).winner == :swift
   expect market.holdups == ByFirm { you: 0, ox: 0, swift: 0 }
-  expect Firm.all.map(firm => market.farmed_out(firm)) == [-30, 0, 30]
-  expect market.jobs_won() == ByFirm { you: 1, ox: 1, swift: 1 }
+  expect Firm.all.map(firm => market.handover_payments(firm)) == [-30, 0, 30]
+  expect market.jobs_held() == ByFirm { you: 1, ox: 1, swift: 1 }
 
   before = market
-  expect market.resell(jobs[0], Bids { you: 30, ox: 30, swift: 30 }, rates).winner == :you
+  expect market.offer(jobs[0], Bids { you: 30, ox: 30, swift: 30 }, rates).winner == :you
   expect market.day == before.day and market.profit(:you, 10) == before.profit(:you, 10)
   expect jobs.map(job => market.refusal(job)) == [:offered_already, :not_yours, :not_yours]
 }
 
 // After a sale, you offer one of the jobs that you can, and this firm wins it if it can fit it.
-data Farming { pick: u8, taker: Firm }
+data PlannedOffer { pick: u8, taker: Firm }
 
 // Sells every job, and checks that each household is moved once, by the firm that won it last.
-fn sell_all(town: Town, winners: [Firm], farmings: [Farming?] = []) {
+fn sell_all(town: Town, winners: [Firm], plans: [PlannedOffer?] = []) {
   var market = Market.new(town), margins = ByFirm { you: 0, ox: 0, swift: 0 }
   var movers = copy winners
   for job in town.jobs {
@@ -59,24 +59,24 @@ fn sell_all(town: Town, winners: [Firm], farmings: [Farming?] = []) {
     _ = market.sell(won_by(winner, 100), rates)
 
     offerable = town.jobs.filter(each => market.refusal(each) is none)
-    some(some(farming)) = farmings.get(job.number - 1) else continue
+    some(some(plan)) = plans.get(job.number - 1) else continue
     if offerable.is_empty() { continue }
-    offer = Offer.new(market.day, offerable[Int(farming.pick) % offerable.size])
-    expect offer.fewer_miles >= 0 and offer.own_fines >= 0 and offer.rivals_fines >= 0
+    preview = OfferPreview.new(market.day, offerable[Int(plan.pick) % offerable.size])
+    expect preview.fewer_miles >= 0 and preview.own_fines >= 0 and preview.rivals_fines >= 0
     var taker = Firm.you
-    if farming.taker != :you and offer.quote(farming.taker, rates.of(farming.taker)) is some(fit) {
-      taker = farming.taker
-      margins.you += offer.saving(rates.you) - 70
+    if plan.taker != :you and preview.quote(plan.taker, rates.of(plan.taker)) is some(fit) {
+      taker = plan.taker
+      margins.you += preview.saving(rates.you) - 70
       margins.of(taker) += 70 - fit.cost()
     }
 
-    _ = market.resell(offer.job, won_by(taker, 70), rates)
-    movers[offer.job.number - 1] = taker
+    _ = market.offer(preview.job, won_by(taker, 70), rates)
+    movers[preview.job.number - 1] = taker
   }
 
   for firm in Firm.all {
     expect market.profit(firm, rates.of(firm)) == margins.of(firm)
-    expect market.jobs_won().of(firm) == movers.count(mover => mover == firm)
+    expect market.jobs_held().of(firm) == movers.count(mover => mover == firm)
     for job in town.jobs {
       work = market.day.route(firm).filter(stop => stop.job == job).map(stop => stop.work)
       expect if movers[job.number - 1] == firm { work == [:load, :unload] } else { work.is_empty() }
@@ -95,16 +95,16 @@ test "whoever wins each job, everyone is moved, and a profit is the bids less th
 test "whoever takes over your jobs, everyone is moved, and a profit is still what was quoted" (
   seed: u64,
   winners: [Firm?; job_count],
-  farmings: [Farming?; job_count],
+  plans: [PlannedOffer?; job_count],
 ) {
   var rng = random.new(seed)
-  sell_all(leases.draw_town(edit rng), winners.map(winner => winner else :you), farmings)
+  sell_all(leases.draw_town(edit rng), winners.map(winner => winner else :you), plans)
 }
 
 test "a chain of full wagonloads with impossible windows can still be moved" (
   winners: [Firm; job_count],
   ready: [u8; job_count],
-  farmings: [Farming?; job_count],
+  plans: [PlannedOffer?; job_count],
 ) {
   homes = List.filled_by(job_count + 1, i => Place { column: i * 7 % 10, row: i % 6 })
   jobs = List.filled_by(job_count, i => {
@@ -119,7 +119,7 @@ test "a chain of full wagonloads with impossible windows can still be moved" (
   })
 
   sell_all(Town { jobs }, winners)
-  sell_all(Town { jobs }, winners, farmings)
+  sell_all(Town { jobs }, winners, plans)
 }
 
 test "tied bids go round the firms, as each wins a job" {

@@ -5,8 +5,9 @@ import ./firms { Firm }
 import ./quotes { Quote, added_cost, quote, takes_on }
 import ./town { Job }
 
-// What you save by being rid of a job. `day` is the supposed timetable that achieves it.
-pub type Offer {
+// What you'd save by being rid of a job, which `offer N` shows before you make the offer. `day` is
+// the supposed timetable that achieves it.
+pub type OfferPreview {
   pub readonly job: Job,
   pub readonly day: Day,
   pub readonly fewer_miles: Int,
@@ -16,7 +17,7 @@ pub type Offer {
   // The only household that's supposed to leave by itself is the offered job's.
   claim @day.supposed?.job == @job
 
-pub fn Offer.new(day: Day, job: Job) -> Offer {
+pub fn OfferPreview.new(day: Day, job: Job) -> OfferPreview {
   claim result.job == job and day.without(job) == result.day and leaves_out(day, result.day, job)
 
   // The saving is exactly what the job adds to the supposed day's costs.
@@ -29,7 +30,7 @@ pub fn Offer.new(day: Day, job: Job) -> Offer {
   claim result.own_fines == fines(day, :you) - fines(result.day, :you)
 
   supposed = day.without(job) else panic("a job that you've won can be left out")
-  Offer {
+  OfferPreview {
     job,
     fewer_miles: miles(day, :you) - miles(supposed, :you),
     own_fines: fines(day, :you) - fines(supposed, :you),
@@ -38,11 +39,13 @@ pub fn Offer.new(day: Day, job: Job) -> Offer {
   }
 }
 
-pub fn Offer.saving(self, rate: Rate) -> Int { @fewer_miles * rate + @own_fines + @rivals_fines }
+pub fn OfferPreview.saving(self, rate: Rate) -> Int {
+  @fewer_miles * rate + @own_fines + @rivals_fines
+}
 
 // Fits the job into a rival's route in the supposed day. The rival really loads it, sooner or later
 // than you would have, so any firm's fines may rise or fall.
-pub fn Offer.quote(self, firm: Firm, rate: Rate) -> Quote? {
+pub fn OfferPreview.quote(self, firm: Firm, rate: Rate) -> Quote? {
   // It's the cheapest fit at this rate.
   claim result == quote(@day, firm, rate, @job)
   claim if result is some(found) {

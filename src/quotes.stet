@@ -150,9 +150,9 @@ spec fn can_fit_at(day: Day, firm: Firm, job: Job, load_at: Int, unload_at: Int)
   }
 }
 
-spec fn is_no_dearer(offer: Quote?, alternative: Quote?) -> Bool {
+spec fn is_no_dearer(chosen: Quote?, alternative: Quote?) -> Bool {
   other = alternative else return true
-  offer is some(found) and found.cost() <= other.cost()
+  chosen is some(found) and found.cost() <= other.cost()
 }
 
 pub spec fn added_cost(before: Day, after: Day, firm: Firm, rate: Int) -> Int {

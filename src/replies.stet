@@ -38,13 +38,13 @@ spec fn typed(line: [u8]) -> Command? {
 spec fn sells_one(before: Game, after: Game, yours: Bid?) -> Bool {
   after.market.sales.last() is some(sale)
     and after.market.sales == before.market.sales + [sale]
-    and after.market.resales == before.market.resales
+    and after.market.offers == before.market.offers
     and sale.bids.you == yours
 }
 
 spec fn offers_one(before: Game, after: Game, number: JobNumber, yours: Bid) -> Bool {
-  after.market.resales.last() is some(sale)
-    and after.market.resales == before.market.resales + [sale]
+  after.market.offers.last() is some(sale)
+    and after.market.offers == before.market.offers + [sale]
     and after.market.sales == before.market.sales
     and sale.job.number == number
     and sale.bids.you == yours
@@ -62,7 +62,7 @@ fn make_offer(edit game: Game, number: JobNumber, most: Bid) -> Text {
   if game.market.refusal(job) is some(reason) { return screens.refused(job, reason) }
 
   before = game
-  sale = game.farm_out(job, most)
+  sale = game.offer(job, most)
   screens.offer_opening(before, game, sale) + "\n" + screens.next_job(game)
 }
 

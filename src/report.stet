@@ -100,7 +100,7 @@ fn books(game: Game) -> Text {
   day = market.day
   var lines: List<List<Text>> = [
     row("The books", firm => firm.title),
-    row("Jobs", firm => "{market.jobs_won().of(firm)}"),
+    row("Jobs", firm => "{market.jobs_held().of(firm)}"),
     row("Miles", firm => "{miles(day, firm)}"),
     row("Empty miles", firm => "{empty_miles(day, firm)}"),
     row("Rate per mile", firm => dollars(game.rates.of(firm))),
@@ -108,7 +108,7 @@ fn books(game: Game) -> Text {
   ]
 
   if not game.handovers.is_empty() {
-    lines.push(row("Farmed out", firm => dollars(market.farmed_out(firm))))
+    lines.push(row("Farmed out", firm => dollars(market.handover_payments(firm))))
   }
 
   lines += [

@@ -170,18 +170,18 @@ test "the fines that a handover spares a rival, or adds to yours, go under Holdu
   // Swift is spared the $200 fine that it had priced into its bid, and you're credited with that.
   var game = game_after(30, [0, 0, none])
   expect game.profit(:swift) == -27
-  _ = game.farm_out(game.market.job(1), 400)
+  _ = game.offer(game.market.job(1), 400)
   expect game.profit(:swift) == -27 and figures(books(game), "Holdups") == [200, 0, -200]
 
   game = game_after(18, [0, 0, none])
-  _ = game.farm_out(game.market.job(1), 249)
+  _ = game.offer(game.market.job(1), 249)
   expect game.handovers.map(handover => (handover.saved, handover.cost)) == [(250, 222)]
   expect figures(books(game), "Holdups") == [62, -62, 0]
 }
 
 test "a taker's cost is printed even if it's below $0" {
   var game = game_after(30, [0, 0, none])
-  _ = game.farm_out(game.market.job(2), 0)
+  _ = game.offer(game.market.job(2), 0)
   expect game.handovers.map(handover_line)
     == ["Swift took over job 2 for $0. It saved you $298, and cost Swift -$68.\n"]
   expect figures(books(game), "Farmed out") == [0, 0, 0]
@@ -193,7 +193,7 @@ test "after any offers, the printed day keeps the rules, and the printed deals e
 ) {
   player = Player { bid_chance: 0.5, highest_bid: 40, offer_chance: F64(eagerness) / 256.0 }
   turns = random_turns(seed, player)
-  var movers = List<Firm>(), told = List<Text>(), fees = [0, 0, 0], farmed_out = [0, 0, 0]
+  var movers = List<Firm>(), told = List<Text>(), fees = [0, 0, 0], payments = [0, 0, 0]
   for turn in turns {
     Sale { job, winner, price, .. } = turn.sale
     if not turn.is_offer {
@@ -201,8 +201,8 @@ test "after any offers, the printed day keeps the rules, and the printed deals e
       fees[Int(winner)] += price
     } else if turn.is_handover() {
       movers[job.number - 1] = winner
-      farmed_out[0] -= price
-      farmed_out[Int(winner)] += price
+      payments[0] -= price
+      payments[Int(winner)] += price
       told.push("{winner.title} took over job {job.number} for {dollars(price)}. ")
     }
   }
@@ -217,11 +217,11 @@ test "after any offers, the printed day keeps the rules, and the printed deals e
   expect if told.is_empty() {
     not text.contains("Farmed")
   } else {
-    figures(text, "Farmed") == farmed_out
+    figures(text, "Farmed") == payments
   }
 
   // A profit is the firm's fees, less its starred costs, and then what it made on each handover.
-  var profits = Firm.all.map(firm => fees[Int(firm)] + farmed_out[Int(firm)])
+  var profits = Firm.all.map(firm => fees[Int(firm)] + payments[Int(firm)])
   printed = (text.cut_text("(* won it):\n").1 else "").cut_text("\n\n").0.lines()
   for line in printed[1..13] {
     for column, cell in line.words().list()[3..] {
@@ -240,7 +240,7 @@ test "after any offers, the printed day keeps the rules, and the printed deals e
 
   expect figures(text, "Profit") == profits
   for firm in 0..3 {
-    expect profits[firm] - farmed_out[firm]
+    expect profits[firm] - payments[firm]
       == ["Fees", "Driving", "Late fines", "Holdups"].sum(title => figures(text, title)[firm])
   }
 }

@@ -4,7 +4,7 @@ import ./costs { Rate }
 import ./firms { Firm }
 import ./gossip { Gossip }
 import ./market { Market }
-import ./offers { Offer }
+import ./offers { OfferPreview }
 import ./quotes { Quote, quote }
 import ./town { Job }
 
@@ -56,17 +56,23 @@ pub fn Rival.bid(self, market: Market, gossip: Gossip, rate: Rate, margin: Margi
 }
 
 // Bids for a job that you offer, or returns none to pass. Nobody gambles on an offer.
-pub fn Rival.takeover_bid(self, offer: Offer, gossip: Gossip, rate: Rate, margin: Margin) -> Bid? {
+pub fn Rival.handover_bid(
+  self,
+  preview: OfferPreview,
+  gossip: Gossip,
+  rate: Rate,
+  margin: Margin,
+) -> Bid? {
   // It passes only if it can't fit the job, and never takes one over at a loss.
-  claim match offer.quote(@firm, rate) {
+  claim match preview.quote(@firm, rate) {
     some(found) => result is some(bid) and bid >= found.cost() + margin
     none => result is none
   }
 
-  cost = (try offer.quote(@firm, rate)).cost()
-  saving = offer.saving(gossip.rate(:you))
+  cost = (try preview.quote(@firm, rate)).cost()
+  saving = preview.saving(gossip.rate(:you))
   other: Firm = if self == :ox { :swift } else { :ox }
-  to_beat = min(saving, gossip.takeover_cost(offer, other) else saving)
+  to_beat = min(saving, gossip.handover_cost(preview, other) else saving)
   lead = max(to_beat - cost, 0)
   max(cost + margin + lead / 2, 0)
 }

@@ -116,7 +116,7 @@ pub fn next_job(game: Game) -> Text {
     "{firm.title} about {dollars(game.gossip.cost(game.market, firm))}"
   })
 
-  ties = tie_order(game.market.jobs_won()).map(firm => firm.title)
+  ties = tie_order(game.market.jobs_held()).map(firm => firm.title)
   text + "Gossip says it would cost {guesses.join(" and ")}.\nTie order: {ties.join(", ")}.\n"
 }
 
@@ -157,18 +157,18 @@ pub fn job_offer(game: Game, number: JobNumber) -> Text {
   job = game.market.job(number)
   if game.market.refusal(job) is some(reason) { return refused(job, reason) }
 
-  offer = game.offer(job)
+  preview = game.preview_offer(job)
   rate = game.rates.you
-  miles = "{offer.fewer_miles} fewer miles at {dollars(rate)}"
-  parts = itemized(miles, offer.own_fines, offer.rivals_fines)
-  guesses = Firm.you.rivals().map(firm => match game.gossip.takeover_cost(offer, firm) {
+  miles = "{preview.fewer_miles} fewer miles at {dollars(rate)}"
+  parts = itemized(miles, preview.own_fines, preview.rivals_fines)
+  guesses = Firm.you.rivals().map(firm => match game.gossip.handover_cost(preview, firm) {
     some(cost) => "Gossip says it would cost {firm.title} about {dollars(cost)}.\n"
     none => "{firm.title} can't fit it.\n"
   })
 
-  "Without job {number} you save {dollars(offer.saving(rate))} ({parts}), by this route:\n"
-    + timetable(offer.day, :you)
-    + worst_rises(rises(game.market, offer, rate))
+  "Without job {number} you save {dollars(preview.saving(rate))} ({parts}), by this route:\n"
+    + timetable(preview.day, :you)
+    + worst_rises(rises(game.market, preview, rate))
     + guesses.join("")
 }
 
@@ -277,7 +277,7 @@ pub fn opening(before: Game, after: Game, sale: Sale) -> Text {
 pub fn offer_opening(before: Game, after: Game, sale: Sale) -> Text {
   if sale.winner == :you { return opened_bids(sale, "You keep") }
 
-  supposed = before.offer(sale.job).day
+  supposed = before.preview_offer(sale.job).day
   opened_bids(sale, "{sale.winner.title} takes over")
     + your_gain(before, after)
     + fines_paid(fines(after.market.day, :you) - fines(supposed, :you))

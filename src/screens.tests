@@ -462,7 +462,7 @@ test "an offer's saving is that of its printed route, and a handover brings you 
 // Reads the jobs that an offer warns of, each with its rise. The line has to follow the timetable.
 fn warnings(game: Game, offered: Job) -> List<(Int, Int)> {
   lines = job_offer(game, offered.number).lines()
-  between = lines[1 + timetable(game.offer(offered).day, :you).lines().size..lines.size - 2]
+  between = lines[1 + timetable(game.preview_offer(offered).day, :you).lines().size..lines.size - 2]
   if between.is_empty() { return [] }
   expect between.size == 1
   after(between[0], "Handing it over would add about ")
@@ -472,7 +472,7 @@ fn warnings(game: Game, offered: Job) -> List<(Int, Int)> {
 
 // Works out which jobs an offer should warn of, each with its rise.
 fn model_warnings(game: Game, offered: Job) -> List<(Int, Int)> {
-  supposed = game.offer(offered).day
+  supposed = game.preview_offer(offered).day
   rate = game.rates.you
   var up = List<(Int, Int)>(), others = List<(Int, Int)>()
   for at, job in game.market.unsold() {
@@ -525,7 +525,7 @@ test "where the taker's timing can't matter, a handover brings just the rises th
   var told = 0, spared = 0
   look_at_offers(100, (game, offered) => {
     var handed_over = copy game
-    if handed_over.farm_out(offered, Int.max_value()).winner == :you { return }
+    if handed_over.offer(offered, Int.max_value()).winner == :you { return }
     kept = handed_over.market.day.route(:you).map(stop => stop.job)
     shown = warnings(game, offered)
     for at, job in game.market.unsold() {

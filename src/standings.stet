@@ -37,9 +37,9 @@ fn standing(game: Game, firm: Firm) -> Standing {
   market = game.market
   Standing {
     firm,
-    jobs: market.jobs_won().of(firm),
+    jobs: market.jobs_held().of(firm),
     miles: miles(market.day, firm),
-    takings: market.fees(firm) + market.farmed_out(firm),
+    takings: market.fees(firm) + market.handover_payments(firm),
     profit: market.profit(firm, rate),
   }
 }

@@ -9,7 +9,7 @@ test "firms with equal profits stand in the order You, Ox, Swift" {
 
 test "a job that's handed over is the taker's, whose miles are priced at the gossip's rate" {
   var game = game_after(4, [100])
-  _ = game.farm_out(game.market.job(1), 150)
+  _ = game.offer(game.market.job(1), 150)
   expect (game.rates.swift, game.gossip.rate(:swift)) == (9, 11)
   expect standings(game) == [
     Standing { firm: :swift, jobs: 1, miles: 6, takings: 101, profit: 101 - 6 * 11 },

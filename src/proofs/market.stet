@@ -7,7 +7,7 @@ proof fn moves_one_more(market: Market, planned: Day, sale: Sale) {
   require takes_on(market.day, planned, sale.winner, sale.job)
   claim every firm: Firm, job: Job {
     work_on(planned.route(firm), job)
-      == if has_job(market.sales + [sale], market.resales, firm, job) {
+      == if has_job(market.sales + [sale], market.offers, firm, job) {
         [:load, :unload]
       } else {
         []
@@ -24,16 +24,16 @@ proof fn next_is_unsold(market: Market) {
   require market.sales.size < market.day.town.jobs.size
 
   spec next = market.day.town.jobs[market.sales.size]
-  claim not is_sold(market.sales, next) and not is_sold(market.resales, next)
+  claim (every sale in market.sales { sale.job != next }) and not is_offered(market.offers, next)
 }
 
 // A handover moves the job's two stops to the taker's route, and changes the work on no other job.
 proof fn moves_it_instead(market: Market, supposed: Day, planned: Day, sale: Sale) {
-  require not is_sold(market.resales, sale.job), leaves_out(market.day, supposed, sale.job)
+  require not is_offered(market.offers, sale.job), leaves_out(market.day, supposed, sale.job)
   require takes_on(supposed, planned, sale.winner, sale.job)
   claim every firm: Firm, job: Job {
     work_on(planned.route(firm), job)
-      == if has_job(market.sales, market.resales + [sale], firm, job) {
+      == if has_job(market.sales, market.offers + [sale], firm, job) {
         [:load, :unload]
       } else {
         []
@@ -54,7 +54,7 @@ proof fn drops_work(route: [Stop], dropped: Job, job: Job) {
 
 // The offered job is on no rival's route, so only your wagon and the taker's drive anywhere new.
 proof fn only_two_wagons_change(market: Market, supposed: Day, planned: Day, sale: Sale) {
-  require has_won(market.sales, :you, sale.job), not is_sold(market.resales, sale.job)
+  require has_won(market.sales, :you, sale.job), not is_offered(market.offers, sale.job)
   require leaves_out(market.day, supposed, sale.job), sale.winner != :you
   require takes_on(supposed, planned, sale.winner, sale.job)
   claim miles(planned, :you) == miles(supposed, :you)
@@ -70,11 +70,11 @@ proof fn only_two_wagons_change(market: Market, supposed: Day, planned: Day, sal
 }
 
 proof fn pays_the_taker(before: Market, after: Market, sale: Sale) {
-  require after.resales == before.resales + [sale], sale.winner != :you
-  claim after.farmed_out(:you) == before.farmed_out(:you) - sale.price
-  claim after.farmed_out(sale.winner) == before.farmed_out(sale.winner) + sale.price
-  claim sale.winner == :ox or after.farmed_out(:ox) == before.farmed_out(:ox)
-  claim sale.winner == :swift or after.farmed_out(:swift) == before.farmed_out(:swift)
+  require after.offers == before.offers + [sale], sale.winner != :you
+  claim after.handover_payments(:you) == before.handover_payments(:you) - sale.price
+  claim after.handover_payments(sale.winner) == before.handover_payments(sale.winner) + sale.price
+  claim sale.winner == :ox or after.handover_payments(:ox) == before.handover_payments(:ox)
+  claim sale.winner == :swift or after.handover_payments(:swift) == before.handover_payments(:swift)
 }
 
 proof fn drops_nothing(route: [Stop], job: Job) {

@@ -30,7 +30,7 @@ pub fn bid_to_match(game: Game) -> Int {
 // Returns the lower of the rivals' sealed bids in an offer, or the most there is if both pass.
 fn offer_to_match(game: Game, job: Job) -> Int {
   var trial = copy game
-  trial.farm_out(job, Int.max_value()).price
+  trial.offer(job, Int.max_value()).price
 }
 
 // How a random player behaves. Those who don't bid pass.
@@ -61,7 +61,7 @@ pub fn random_turns(seed: u64, player: Player) -> List<Turn> {
       }
 
       before = game
-      sale = game.farm_out(job, most)
+      sale = game.offer(job, most)
       turns.push(Turn { before, is_offer: true, sale, after: game })
     }
 
