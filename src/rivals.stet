@@ -1,14 +1,13 @@
 // How the computer firms bid. They're given only what's public, and their own rate.
 import ./auction { Bid }
+import ./cost_changes { falls }
 import ./costs { Rate }
 import ./firms { Firm }
 import ./gossip { Gossip }
 import ./market { Market }
 import ./offers { OfferPreview }
-import ./quotes { Quote, quote }
-import ./town { Job }
 
-// A gambler takes this percentage of a job's best later saving off its price.
+// A gambler takes this percentage of the largest fall in a later job's cost off its price.
 pub table Rival | firm: Firm | gamble_percent: Size {
   ox            | :ox        | 0
   swift         | :swift     | 30
@@ -19,34 +18,13 @@ pub const thinnest_margin = 5
 pub const fattest_margin = 20
 pub type Margin = Int where thinnest_margin <= it <= fattest_margin
 
-// A later job that gets cheaper if the firm wins the next one.
-pub data Saving { job: Job, without: Quote, with_next: Quote }
-
-pub fn Saving.dollars(self) -> Int { @without.cost() - @with_next.cost() }
-
-// Lists the firm's savings, with the largest first.
-pub fn savings(market: Market, firm: Firm, rate: Rate) -> List<Saving> {
-  // Even after a win that's only supposed, every home is really emptied before it's moved into.
-  claim every saving in result { saving.with_next.day.supposed is none }
-
-  if_won = market.next_quote(firm, rate).day
-  var found = List<Saving>()
-  for job in market.unsold()[1..] {
-    without = quote(market.day, firm, rate, job) else continue
-    with_next = quote(if_won, firm, rate, job) else continue
-    if with_next.cost() < without.cost() { found.push(Saving { job, without, with_next }) }
-  }
-
-  found.sorted_by(saving => -saving.dollars())
-}
-
 // Asks for the job's cost and a margin, or for more if the others' costs are guessed to be higher.
 pub fn Rival.bid(self, market: Market, gossip: Gossip, rate: Rate, margin: Margin) -> Bid {
   // A rival that doesn't gamble never works at a loss.
   claim if @gamble_percent == 0 { result > market.next_quote(@firm, rate).cost() }
 
-  best_saving = savings(market, @firm, rate).first().map(saving => saving.dollars()) else 0
-  cost = market.next_quote(@firm, rate).cost() - best_saving * @gamble_percent / 100
+  best_fall = falls(market, @firm, rate).first().map(change => change.fall()) else 0
+  cost = market.next_quote(@firm, rate).cost() - best_fall * @gamble_percent / 100
   [first, second] = @firm.rivals()
   to_beat = min(gossip.cost(market, first), gossip.cost(market, second))
 

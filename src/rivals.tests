@@ -21,7 +21,6 @@ test "a rival charges you less when your route makes the job cheap for you" {
 test "Swift bids below its cost for a job that makes a later one cheap" {
   market =
     Market.new(Town { jobs: [move(1, "C1", "B2"), move(2, "D1", "B3"), move(3, "H4", "H5")] })
-  expect savings(market, :swift, 10).map(saving => (saving.job.number, saving.dollars()))
-    == [(2, 140)]
+  expect falls(market, :swift, 10).map(change => (change.job.number, change.fall())) == [(2, 140)]
   expect bid_in(market, :swift) == 140 - 42 + 5
 }

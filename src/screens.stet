@@ -2,14 +2,13 @@
 import unicode
 import ./auction { tie_order }
 import ./commands { Screen }
+import ./cost_changes { CostChange, falls, rises }
 import ./costs { fine_per_minute, fines, highest_rate, lowest_rate }
 import ./firms { Firm }
 import ./game { Game, look_alike }
 import ./holdups { Holdup }
 import ./market { Market, Refusal, Sale }
 import ./quotes { Quote, quote }
-import ./rises { Rise, rises }
-import ./rivals { savings }
 import ./standings { standings }
 import ./street_map { street_map }
 import ./timetable { timetable }
@@ -111,7 +110,7 @@ fn standing(game: Game, job: Job) -> Text {
 pub fn next_job(game: Game) -> Text {
   job = game.market.unsold()[0]
   var text = "--- Job {job.number} of {job_count} ---\n"
-  text += describe(game.market, job) + priced_route(game.next_quote(:you), job) + best_savings(game)
+  text += describe(game.market, job) + priced_route(game.next_quote(:you), job) + best_falls(game)
   guesses = Firm.you.rivals().map(firm => {
     "{firm.title} about {dollars(game.gossip.cost(game.market, firm))}"
   })
@@ -120,15 +119,15 @@ pub fn next_job(game: Game) -> Text {
   text + "Gossip says it would cost {guesses.join(" and ")}.\nTie order: {ties.join(", ")}.\n"
 }
 
-fn best_savings(game: Game) -> Text {
-  best = savings(game.market, :you, game.rates.you)
+fn best_falls(game: Game) -> Text {
+  best = falls(game.market, :you, game.rates.you)
     .first_items(3)
-    .map(saving => { "job {saving.job.number} by {dollars(saving.dollars())}" })
+    .map(change => { "job {change.job.number} by {dollars(change.fall())}" })
 
   if best.is_empty() { "" } else { "Winning it would cheapen {best.join(", ")}.\n" }
 }
 
-// Shows the route behind a job's cost, and the one behind any saving that the next job brings it.
+// Shows the route behind a job's cost, and behind any lower one that winning the next job brings.
 pub fn job_quote(game: Game, number: JobNumber) -> Text {
   market = game.market
   job = market.job(number)
@@ -141,9 +140,9 @@ pub fn job_quote(game: Game, number: JobNumber) -> Text {
   found = quote(market.day, :you, game.rates.you, job)
     else return text + "There's no quote until someone is hired to empty that home.\n"
   text += priced_route(found, job)
-  if savings(market, :you, game.rates.you).first_where(each => each.job == job) is some(saving) {
+  if falls(market, :you, game.rates.you).first_where(each => each.job == job) is some(change) {
     text += "Suppose that you win job {market.unsold()[0].number} first.\n"
-    text += priced_route(saving.with_next, job)
+    text += priced_route(change.then, job)
   }
 
   text
@@ -172,12 +171,12 @@ pub fn job_offer(game: Game, number: JobNumber) -> Text {
     + guesses.join("")
 }
 
-fn worst_rises(found: [Rise]) -> Text {
+fn worst_rises(found: [CostChange]) -> Text {
   [first, ..] = found else return ""
   others = found[1..].first_items(2)
-    .map(rise => { ", {dollars(rise.dollars())} for job {rise.job.number}" })
+    .map(change => { ", {dollars(change.rise())} for job {change.job.number}" })
 
-  "Handing it over would add about {dollars(first.dollars())} to your cost"
+  "Handing it over would add about {dollars(first.rise())} to your cost"
     + " for job {first.job.number}{others.join("")}.\n"
 }
 

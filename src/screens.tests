@@ -29,12 +29,12 @@ test "the route that's shown with a quote is the one that you get by winning" (
   }
 }
 
-test "a saving comes with its route, and is what you're quoted after winning" {
+test "a cheapened cost comes with its route, and is what you're quoted after winning" {
   var game = Game.new(1)
-  best = savings(game.market, :you, game.rates.you)[0]
-  expect next_job(game).contains("cheapen job {best.job.number} by {dollars(best.dollars())}")
+  best = falls(game.market, :you, game.rates.you)[0]
+  expect next_job(game).contains("cheapen job {best.job.number} by {dollars(best.fall())}")
   supposed = job_quote(game, best.job.number).cut_text("Suppose that you win job 1 first.\n").1
-    else panic("the saving is shown")
+    else panic("the cheapened cost is shown")
   _ = game.bid(0)
   expect job_quote(game, best.job.number).contains(supposed)
 }
@@ -218,7 +218,7 @@ fn listed_cost(game: Game, number: Int) -> Int? {
   job_list(game).lines()[number].cut_text("would cost you ").1.map(number_in)
 }
 
-test "the savings that are shown are the three largest that winning brings to the job list" (
+test "the falls that are shown are the three largest that winning brings to the job list" (
   seed: u64,
 ) {
   var game = Game.new(seed)
@@ -226,14 +226,14 @@ test "the savings that are shown are the three largest that winning brings to th
   shown = next_job(game).cut_text("Winning it would cheapen ").1.map(rest => rest.lines()[0])
   if game.bid(0).winner != :you { return }
 
-  var drops = List<(Int, Int)>()
+  var changes = List<(Int, Int)>()
   for number in 2..=job_count {
     was = listed_cost(before, number) else continue
     now = listed_cost(game, number) else panic("a job that had a quote still has one")
-    if now < was { drops.push((now - was, number)) }
+    if now < was { changes.push((now - was, number)) }
   }
 
-  best = drops.sorted().first_items(3).map(((change, number)) => "job {number} by ${-change}")
+  best = changes.sorted().first_items(3).map(((change, number)) => "job {number} by ${-change}")
   expect (shown else ".") == best.join(", ") + "."
 }
 
@@ -325,7 +325,7 @@ test "a quote names each rival's job whose fine it raises" {
 test "a quote that supposes a win compares its holdups with the day after that win" {
   shown = job_quote(game_after(132, [0, none, none, none]), 12)
   (now, some(supposed)) =
-    shown.cut_text("Suppose that you win job 5 first.\n") else panic("the saving is shown")
+    shown.cut_text("Suppose that you win job 5 first.\n") else panic("the cheapened cost is shown")
   expect now.contains("Your extra cost is $192 (") and holdup_lines(now).is_empty()
   expect supposed.starts_with("Your extra cost is $184 (")
   expect holdup_lines(supposed) == [
