@@ -17,7 +17,7 @@ pub fn CostChange.fall(self) -> Int { @now.cost() - @then.cost() }
 
 // Lists the later jobs that get cheaper if the firm wins the one that's up, by the largest fall.
 pub fn falls(market: Market, firm: Firm, rate: Rate) -> List<CostChange> {
-  // The day after the win is a real one, in which every home is emptied before it's moved into.
+  // Though the win may never happen, the day that it would lead to is a real one.
   claim every change in result { change.then.day.supposed is none }
 
   if_won = market.next_quote(firm, rate).day

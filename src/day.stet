@@ -1,4 +1,12 @@
 // Runs the three wagons' routes together, since one may have to wait for another to empty a home.
+//
+// A day is either real or supposed. In a real day, the wagons empty every home that's moved into.
+// An offer is priced from a day without the offered job, but another household may be waiting for
+// that job's old home, and would wait forever. So that day supposes that the job's household leaves
+// by itself, at the time when you'd have loaded it. Every other rule holds as usual.
+//
+// Adding another job to a supposed day gives a supposed day. Adding the offered job itself, as its
+// taker does, gives a real one. Only a real day is ever run.
 import ./firms { ByFirm, Firm }
 import ./town {
   Job, Place, Town, day_starts, miles_between, minutes_per_mile, minutes_per_room, wagon_capacity,
@@ -13,16 +21,14 @@ pub type Route = List<Stop>
 // A stop with its times. `miles` is the drive that leads to it.
 pub data Visit { stop: Stop, miles: Int, arrives: Int, starts: Int, ends: Int }
 
-// The time by which a household has left its old home.
+// The household that a supposed day takes to leave by itself, and the time by which it has left.
 pub data Departure { job: Job, time: Int }
 
-// A timetable that the wagons can really follow. Quotes are priced from one, and the last one is
-// the day that's run.
+// A timetable for all three wagons, which may be real or supposed.
 pub type Day {
   pub readonly town: Town,
   pub readonly trips: ByFirm<List<Visit>>,
-  // The day that prices an offer supposes that one household leaves with no wagon's help.
-  pub readonly supposed: Departure?,
+  pub readonly supposed: Departure?,  // A real day has none.
 }
   // No wagon carries more than it holds.
   claim every firm: Firm { stays_within_capacity(@trips.of(firm)) }
@@ -90,6 +96,11 @@ pub fn Day.routes(self) -> ByFirm<Route> {
   ByFirm { you: @route(:you), ox: @route(:ox), swift: @route(:swift) }
 }
 
+// Returns what the day still supposes once a wagon loads this job.
+pub fn Day.supposed_after_loading(self, job: Job) -> Departure? {
+  if @supposed?.job == job { none } else { @supposed }
+}
+
 // Makes each stop as early as it can be made. Returns none if a wagon would be overloaded, or would
 // wait forever for a home to be emptied.
 pub fn run(town: Town, routes: ByFirm<Route>, supposed: Departure? = none) -> Day? {
@@ -154,8 +165,7 @@ pub fn run(town: Town, routes: ByFirm<Route>, supposed: Departure? = none) -> Da
   day
 }
 
-// Supposes that the job's stops are gone, and that its old home is still emptied at the same time.
-// Returns none if no wagon loads the job.
+// Returns the supposed day for an offer of this job, or none if no wagon loads it.
 pub fn Day.without(self, job: Job) -> Day? {
   claim if result is some(day) { leaves_out(self, day, job) }
   claim if result is some(day) {
@@ -175,7 +185,7 @@ pub fn Day.without(self, job: Job) -> Day? {
   run(@town, routes, Departure { job, time })
 }
 
-// Whether the day supposes nothing, and no wagon is ever the fuller for leaving out the job.
+// Whether the day is real, and no wagon is ever the fuller for leaving out the job.
 pub spec fn can_leave_out(day: Day, job: Job) -> Bool {
   day.supposed is none and every firm: Firm {
     every done in 0..=day.route(firm).size {
@@ -205,6 +215,8 @@ pub spec fn is_set_in(day: Day, town: Town, supposed: Departure?) -> Bool {
   day.town == town and day.supposed == supposed
 }
 
+// Whether the job is sure to fit at the end of the firm's route. One that's supposed to leave by
+// itself may not: once it has to be loaded, an earlier stop may be left waiting for its old home.
 pub spec fn is_free_for(day: Day, firm: Firm, job: Job) -> Bool {
   day.supposed?.job != job and rooms_after(day.trips.of(firm)) == 0 and gets_emptied(day, job.to)
 }
@@ -281,7 +293,7 @@ fn Day.add_visit(edit self, firm: Firm, stop: Stop) -> Bool {
   true
 }
 
-// Returns none if the stop is at a home that nobody has emptied so far.
+// Returns none if the stop is at a home that hasn't been emptied so far, and isn't supposed to be.
 fn Day.earliest_start(self, stop: Stop) -> Int? {
   if stop.work == :load { return stop.job.ready }
   tenant = @town.tenant(stop.job.to) else return day_starts

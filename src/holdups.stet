@@ -4,7 +4,9 @@ import ./day { Day }
 import ./firms { Firm }
 import ./town { Job }
 
-// A job whose fine is raised by another firm's new route. The times are the end of its unloading.
+// A job whose fine is changed by another firm's new route. The times are the end of its unloading.
+// `added_fine` is below $0 only if a taker empties a home sooner than was supposed. The rivals'
+// quotes aren't shown, so the player only sees fines that rise.
 pub data Holdup { firm: Firm, job: Job, ended: Int, ends: Int, added_fine: Int }
 
 // Compares two timings of the firm's route, and lists the holdups in the order of unloading.
@@ -21,8 +23,6 @@ pub fn holdups(before: Day, after: Day, firm: Firm) -> List<Holdup> {
     invariant found.sum(holdup => holdup.added_fine)
       == (trip[..at].sum(minutes_late) - planned[..at].sum(minutes_late)) * fine_per_minute
 
-    // More stops never make a wagon earlier, so a fine that changes has been raised. The exception
-    // is a rival's quote for an offer, whose holdups aren't shown.
     added_fine = (minutes_late(visit) - minutes_late(planned[at])) * fine_per_minute
     if added_fine == 0 { continue }
     found.push(Holdup {

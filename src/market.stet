@@ -29,7 +29,7 @@ pub type Market {
   // What each firm is owed for being held up, less what it owes for holding up the others.
   pub readonly holdups: ByFirm<Int>,
 }
-  // The day that will be run supposes nothing, so every home is really emptied in time.
+  // The day that will be run is a real one.
   claim @day.supposed is none
   // Whatever one firm is paid for a holdup, another pays.
   claim @holdups.you + @holdups.ox + @holdups.swift == 0

@@ -6,7 +6,7 @@ import ./quotes { Quote, added_cost, quote, takes_on }
 import ./town { Job }
 
 // What you'd save by being rid of a job, which `offer N` shows before you make the offer. `day` is
-// the supposed timetable that achieves it.
+// the supposed day that achieves it (see day.stet).
 pub type OfferPreview {
   pub readonly job: Job,
   pub readonly day: Day,
@@ -53,7 +53,7 @@ pub fn OfferPreview.quote(self, firm: Firm, rate: Rate) -> Quote? {
       and takes_on(@day, found.day, firm, @job)
   }
 
-  // Its timetable supposes nothing, so every home is really emptied before it's moved into.
+  // Its timetable is a real day.
   claim if result is some(found) { found.day.supposed is none }
 
   // There's no quote only if no fit can be driven.

@@ -5,13 +5,14 @@ import ./firms { Firm }
 import ./holdups { Holdup, holdups }
 import ./town { Job }
 
-// What it costs a firm to take on one more job. `day` is the timetable that achieves it.
+// What it costs a firm to take on one more job. `day` is the timetable that achieves it, which
+// is real, except in the quotes behind an offer's rises (see day.stet).
 pub type Quote {
   pub readonly day: Day,
   pub readonly rate: Rate,
   pub readonly extra_miles: Int,
   pub readonly own_fines: Int,
-  pub readonly rivals_fines: Int,  // A firm pays the fines of the wagons that it holds up.
+  pub readonly rivals_fines: Int,  // A firm answers for the change in the other wagons' fines.
   pub readonly holdups: List<Holdup>,
 }
   // The holdups add up to exactly the charge for them.
@@ -33,16 +34,17 @@ pub fn quote(day: Day, firm: Firm, rate: Rate, job: Job) -> Quote? {
       and found.own_fines == fines(found.day, firm) - fines(day, firm)
   }
 
-  // That timetable has the firm's old stops and the job's two, and the rivals' routes as they were.
+  // That timetable has the firm's old stops and the job's two, and the others' routes as they were.
   claim if result is some(found) { takes_on(day, found.day, firm, job) }
 
-  // A quote from a day that supposes nothing has every home really emptied before it's moved into.
-  // So does one for the very job that was supposed to leave by itself.
+  // A quote from a real day is real, and so is one for the job that was supposed to leave by
+  // itself.
   claim if result is some(found) and (day.supposed is none or day.supposed?.job == job) {
     found.day.supposed is none
   }
 
-  // There's always a quote for a wagon that ends up empty, if someone empties the job's new home.
+  // There's always a quote for a wagon that ends up empty, if someone empties the job's new home,
+  // unless it's the job that was supposed to leave by itself.
   claim if is_free_for(day, firm, job) { result is not none }
 
   // There's no quote only if no fit can be driven.
@@ -128,9 +130,7 @@ fn quote_at(day: Day, firm: Firm, rate: Rate, job: Job, load_at: Size, unload_at
     }
   }
 
-  // A household that's supposed to leave by itself still does, unless this wagon now loads it.
-  supposed = if day.supposed?.job == job { none } else { day.supposed }
-  changed = try run(day.town, routes, supposed)
+  changed = try run(day.town, routes, day.supposed_after_loading(job))
   prove adds_job(day.route(firm), changed.route(firm), job, load_at, unload_at)
   [first, second] = firm.rivals()
   Quote {
@@ -161,6 +161,8 @@ pub spec fn added_cost(before: Day, after: Day, firm: Firm, rate: Int) -> Int {
 
 pub spec fn all_fines(day: Day) -> Int { fines(day, :you) + fines(day, :ox) + fines(day, :swift) }
 
+// Whether `after` adds the job's two stops to the firm's route, and changes no other. It spells out
+// what's still supposed, so that it checks `Day.supposed_after_loading`.
 pub spec fn takes_on(before: Day, after: Day, firm: Firm, job: Job) -> Bool {
   is_set_in(after, before.town, if before.supposed?.job == job { none } else { before.supposed })
     and (every other: Firm {

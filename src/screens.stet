@@ -239,7 +239,7 @@ fn describe(market: Market, job: Job) -> Text {
 }
 
 fn priced_route(found: Quote, job: Job) -> Text {
-  // You're only quoted a route on which every home is really emptied before it's moved into.
+  // The route that you're quoted is always part of a real day.
   proved require found.day.supposed is none
 
   miles = "{found.extra_miles} more miles at {dollars(found.rate)}"
