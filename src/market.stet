@@ -141,15 +141,6 @@ pub fn Market.next_quote(self, firm: Firm, rate: Rate) -> Quote {
   found else panic("the next job fits at the end of any route")
 }
 
-// Whoever has won the jobs so far, every firm has a route for the one that's up for bids. Its wagon
-// is empty at the end of its route, and whoever has to vacate the home was sold earlier.
-pub proof fn next_job_fits(market: Market, firm: Firm, rate: Rate) {
-  require not market.unsold().is_empty()
-  claim quote(market.day, firm, rate, market.unsold()[0]) is not none
-
-  next_home_gets_emptied(market)
-}
-
 // Gives the next job to the lowest bidder, which takes the route that it was quoted.
 pub fn Market.sell(edit self, bids: Bids, rates: ByFirm<Rate>) -> Sale {
   require not @unsold().is_empty()
@@ -196,38 +187,6 @@ pub fn Market.refusal(self, job: Job) -> Refusal? {
 
   if @mover(job) != :you { return :not_yours }
   if @offer_of(job) is not none { :offered_already } else { none }
-}
-
-// Whatever has been sold and handed over, any job that you may offer has a supposed day.
-pub proof fn offered_job_comes_off(market: Market, job: Job) {
-  require market.refusal(job) is none
-  claim market.day.without(job) is not none
-
-  has_loading(market.day.route(:you), job)
-  prove every firm: Firm {
-    every done in 0..=market.day.route(firm).size {
-      rooms_on(other_stops(market.day.route(firm)[..done], job))
-        <= rooms_on(market.day.route(firm)[..done])
-    }
-  } by {
-    never_lightens(market.day.route(firm), job, done)
-  }
-}
-
-// Any other job that you have a quote for still has one in that day. Your wagon ends up empty, and
-// the job's new home is either emptied as before, or supposed to be.
-pub proof fn still_fits(market: Market, supposed: Day, offered: Job, rate: Rate, job: Job) {
-  require leaves_out(market.day, supposed, offered), supposed.supposed?.job == offered
-  require market.day.town.jobs.has(job), job != offered
-  require quote(market.day, :you, rate, job) is not none
-  claim quote(supposed, :you, rate, job) is not none
-
-  ends_empty_without(market, supposed, offered)
-  if quote(market.day, :you, rate, job) is some(found) {
-    home_was_emptied(market.day, found.day, job)
-  }
-
-  stays_emptied(market.day, supposed, offered, job.to)
 }
 
 // Gives a job that you offer to the lowest bidder. A rival takes the route that it was quoted, and

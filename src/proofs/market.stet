@@ -1,4 +1,5 @@
-// Why every household is moved once, by the firm that won it last, and the next job always fits.
+// Why every household is moved once, by the firm that won it last, why the profits move as they
+// should, and why the jobs that the market has to price always fit.
 part of market
 
 // A sale adds the job's two stops to the winner's route, and changes the work on no other job.
@@ -124,6 +125,22 @@ proof fn work_joins(a: [Stop], b: [Stop], job: Job) {
   claim work_on(a + b, job) == work_on(a, job) + work_on(b, job)
 }
 
+// Whatever has been sold and handed over, any job that you may offer has a supposed day.
+pub proof fn offered_job_comes_off(market: Market, job: Job) {
+  require market.refusal(job) is none
+  claim market.day.without(job) is not none
+
+  has_loading(market.day.route(:you), job)
+  prove every firm: Firm {
+    every done in 0..=market.day.route(firm).size {
+      rooms_on(other_stops(market.day.route(firm)[..done], job))
+        <= rooms_on(market.day.route(firm)[..done])
+    }
+  } by {
+    never_lightens(market.day.route(firm), job, done)
+  }
+}
+
 // A job is loaded before it's unloaded, so at no point does it make its wagon any emptier.
 proof fn never_lightens(route: [Stop], job: Job, done: Int) {
   require work_on(route, job).is_empty() or work_on(route, job) == [:load, :unload]
@@ -161,6 +178,15 @@ proof fn rooms_by_route(day: Day, firm: Firm) {
   claim rooms_after(day.trips.of(firm)) == rooms_on(day.route(firm))
 }
 
+// Whoever has won the jobs so far, every firm has a route for the one that's up for bids. Its wagon
+// is empty at the end of its route, and whoever has to vacate the home was sold earlier.
+pub proof fn next_job_fits(market: Market, firm: Firm, rate: Rate) {
+  require not market.unsold().is_empty()
+  claim quote(market.day, firm, rate, market.unsold()[0]) is not none
+
+  next_home_gets_emptied(market)
+}
+
 // Whoever lives in the next job's new home is listed before it, and so is already on a route.
 proof fn next_home_gets_emptied(market: Market) {
   require market.sales.size < market.day.town.jobs.size
@@ -182,6 +208,22 @@ proof fn next_home_gets_emptied(market: Market) {
 proof fn has_loading(route: [Stop], job: Job) {
   require work_on(route, job) == [:load, :unload]
   claim any stop in route { stop == Stop { work: :load, job } }
+}
+
+// Any other job that you have a quote for still has one in that day. Your wagon ends up empty, and
+// the job's new home is either emptied as before, or supposed to be.
+pub proof fn still_fits(market: Market, supposed: Day, offered: Job, rate: Rate, job: Job) {
+  require leaves_out(market.day, supposed, offered), supposed.supposed?.job == offered
+  require market.day.town.jobs.has(job), job != offered
+  require quote(market.day, :you, rate, job) is not none
+  claim quote(supposed, :you, rate, job) is not none
+
+  ends_empty_without(market, supposed, offered)
+  if quote(market.day, :you, rate, job) is some(found) {
+    home_was_emptied(market.day, found.day, job)
+  }
+
+  stays_emptied(market.day, supposed, offered, job.to)
 }
 
 // A job can only be added to your route if its new home is emptied without it.
