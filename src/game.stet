@@ -5,7 +5,7 @@ import ./costs { Rate, highest_rate, lowest_rate }
 import ./firms { ByFirm, Firm }
 import ./gossip { Gossip }
 import ./leases
-import ./market { Market, Sale, gain }
+import ./market { Market, Sale, day_due, gain, gain_due }
 import ./offers { OfferPreview }
 import ./quotes { Quote, added_cost }
 import ./rivals { Margin, Rival, fattest_margin, thinnest_margin }
@@ -181,36 +181,24 @@ pub fn Game.offer(edit self, job: Job, yours: Bid) -> Sale {
   claim (result.winner, result.price) == lowest_bid(result.bids, (old self).market.jobs_held())
   claim result.job == job and @market.offers == (old self).market.offers + [result]
 
+  // The routes and the profits change just as the preview said.
+  claim @market.day == day_due(old @market.day, promised, result, @rates)
+  claim gain(old @market, @market, :you, @rates) == gain_due(:you, promised, result, @rates)
+  claim gain(old @market, @market, :ox, @rates) == gain_due(:ox, promised, result, @rates)
+  claim gain(old @market, @market, :swift, @rates) == gain_due(:swift, promised, result, @rates)
+
   // Nothing else is sold, and the gossip learns nothing.
   claim @market.sales == (old self).market.sales and @true_costs == old @true_costs
   claim identical(@gossip, old @gossip) and @rates == old @rates
 
-  // If you keep the job, no route changes, and you neither gain nor lose.
-  claim if result.winner == :you {
-    @market.day == (old @market).day and @handovers == old @handovers
-  }
-
-  claim if result.winner == :you { gain(old @market, @market, :you, @rates) == 0 }
-
-  // Otherwise you gain your saving less the winning bid.
-  claim if result.winner != :you {
-    gain(old @market, @market, :you, @rates) == promised.saving(@rates.you) - result.price
-  }
-
-  // The taker takes the route that it was quoted, and gains its bid less that quote. The saving and
-  // the quote are kept for the end of the day.
+  // A handover's saving and its taker's quote are kept for the end of the day.
+  claim if result.winner == :you { @handovers == old @handovers }
   claim if result.winner != :you {
     promised.quote(result.winner, @rates.of(result.winner)) is some(found)
-      and @market.day == found.day
-      and gain(old @market, @market, result.winner, @rates) == result.price - found.cost()
       and @handovers
         == old @handovers
           + [Handover { sale: result, saved: promised.saving(@rates.you), cost: found.cost() }]
   }
-
-  // A rival that doesn't win neither gains nor loses.
-  claim result.winner == :ox or gain(old @market, @market, :ox, @rates) == 0
-  claim result.winner == :swift or gain(old @market, @market, :swift, @rates) == 0
 
   // No rival is ever the worse for an offer, and nor are you if you bid no more than your saving.
   claim gain(old @market, @market, :ox, @rates) >= 0

@@ -165,19 +165,12 @@ pub fn Market.sell(edit self, bids: Bids, rates: ByFirm<Rate>) -> Sale {
   sale = Sale { job: @unsold()[0], bids, winner, price }
   planned = @next_quote(winner, rates.of(winner)).day
   holdups = settle_holdups(@holdups, @day, planned, winner)
-  prove every other: Firm {
-    if other != winner { miles(planned, other) == miles(@day, other) }
-  } by {
-    if other != winner { same_route_same_miles(planned, @day, other) }
-  }
 
+  proof only_one_wagon_changes(@day, planned, winner, sale.job)
   proof moves_one_more(self, planned, sale)
   proof still_ends_empty(@day, planned, winner, sale.job)
   self = Market { day: planned, sales: @sales + [sale], offers: @offers, holdups }
-  prove every firm: Firm {
-    @fees(firm) == (old self).fees(firm) + if firm == winner { price } else { 0 }
-  }
-
+  proof pays_the_winner(old self, self, sale)
   sale
 }
 
@@ -189,55 +182,29 @@ pub fn Market.refusal(self, job: Job) -> Refusal? {
   if @offer_of(job) is not none { :offered_already } else { none }
 }
 
-// Gives a job that you offer to the lowest bidder. A rival takes the route that it was quoted, and
-// you pay it its bid.
+// Gives a job that you offer to the lowest bidder. If that's a rival, you hand the job over by way
+// of the supposed day, and pay the rival its bid.
 pub fn Market.offer(edit self, job: Job, bids: Bids, rates: ByFirm<Rate>) -> Sale {
   require @refusal(job) is none
-  spec preview = OfferPreview.new(old @day, job)
+  spec promised = OfferPreview.new(old @day, job)
   claim (result.winner, result.price) == lowest_bid(bids, (old self).jobs_held())
   claim result.bids == bids and result.job == job
   claim @sales == old @sales and @offers == old @offers + [result]
+  claim @day == day_due(old @day, promised, result, rates)
 
-  // If you keep the job, no route changes, and you neither gain nor lose.
-  claim if result.winner == :you { @day == old @day }
-  claim if result.winner == :you { gain(old self, self, :you, rates) == 0 }
-
-  // Otherwise you gain your saving less the winning bid, and the taker gains that bid less its
-  // quote.
-  claim if result.winner != :you {
-    gain(old self, self, :you, rates) == preview.saving(rates.you) - result.price
-  }
-
-  claim if result.winner != :you {
-    preview.quote(result.winner, rates.of(result.winner)) is some(found)
-      and @day == found.day
-      and gain(old self, self, result.winner, rates) == result.price - found.cost()
-  }
-
-  // A rival that doesn't win neither gains nor loses.
-  claim result.winner == :ox or gain(old self, self, :ox, rates) == 0
-  claim result.winner == :swift or gain(old self, self, :swift, rates) == 0
+  // Each firm has its own claim, since the prover won't suppose inside an `every` that a profit
+  // doesn't overflow.
+  claim gain(old self, self, :you, rates) == gain_due(:you, promised, result, rates)
+  claim gain(old self, self, :ox, rates) == gain_due(:ox, promised, result, rates)
+  claim gain(old self, self, :swift, rates) == gain_due(:swift, promised, result, rates)
 
   (winner, price) = lowest_bid(bids, @jobs_held())
   sale = Sale { job, bids, winner, price }
-  if winner == :you { @offers.push(sale) } else { @hand_over(sale, rates) }
-  sale
-}
+  if winner == :you {
+    @offers.push(sale)
+    return sale
+  }
 
-// Moves the job from your route to the winner's, by way of the supposed day.
-fn Market.hand_over(edit self, sale: Sale, rates: ByFirm<Rate>) {
-  proved require has_won(@sales, :you, sale.job) and not is_offered(@offers, sale.job)
-  proved require sale.winner != :you
-  spec promised = OfferPreview.new(old @day, sale.job)
-  claim @sales == old @sales and @offers == old @offers + [sale]
-  claim gain(old self, self, :you, rates) == promised.saving(rates.you) - sale.price
-  claim promised.quote(sale.winner, rates.of(sale.winner)) is some(found)
-    and @day == found.day
-    and gain(old self, self, sale.winner, rates) == sale.price - found.cost()
-  claim sale.winner == :ox or gain(old self, self, :ox, rates) == 0
-  claim sale.winner == :swift or gain(old self, self, :swift, rates) == 0
-
-  Sale { job, winner, price, .. } = sale
   preview = OfferPreview.new(@day, job)
   taken = preview.quote(winner, rates.of(winner)) else panic("a rival that can't fit a job passes")
 
@@ -245,32 +212,36 @@ fn Market.hand_over(edit self, sale: Sale, rates: ByFirm<Rate>) {
   // for all that changes from there.
   credited = settle_holdups(@holdups, @day, preview.day, :you)
   holdups = settle_holdups(credited, preview.day, taken.day, winner)
-  proof moves_it_instead(self, preview.day, taken.day, sale)
-  proof ends_empty_without(self, preview.day, job)
-  proof still_ends_empty(preview.day, taken.day, winner, job)
-  proof only_two_wagons_change(self, preview.day, taken.day, sale)
+
+  // The claim that says what the taker's quote comes to only applies if the calls in it return. The
+  // code here doesn't make these two, so the prover has to be shown that they can't overflow.
   prove miles(preview.day, winner) returns _
   prove fines(taken.day, :you) returns _
-  prove taken.cost() == added_cost(preview.day, taken.day, winner, rates.of(winner))
-  self = Market { day: taken.day, sales: @sales, offers: @offers + [sale], holdups }
-  proof pays_the_taker(old self, self, sale)
-  prove every firm: Firm {
-    @holdups.of(firm) - fines(@day, firm)
-      == (old @holdups).of(firm)
-        - fines(old @day, firm)
-        - (if firm == :you { all_fines(preview.day) - all_fines(old @day) } else { 0 })
-        - (if firm == winner { all_fines(@day) - all_fines(preview.day) } else { 0 })
-  }
 
-  prove every firm: Firm { @fees(firm) == (old self).fees(firm) }
-  prove gain(old self, self, :you, rates)
-    == added_cost(preview.day, old @day, :you, rates.you) - price
-  prove gain(old self, self, winner, rates)
-    == price - added_cost(preview.day, @day, winner, rates.of(winner))
+  proof handover_moves_everyone(self, preview.day, taken.day, sale)
+  self = Market { day: taken.day, sales: @sales, offers: @offers + [sale], holdups }
+  proof handover_pays_as_quoted(old self, self, preview.day, sale, rates)
+  sale
 }
 
-// Returns the change in a firm's profit. Only claims use this.
-pub fn gain(before: Market, after: Market, firm: Firm, rates: ByFirm<Rate>) -> Int {
+// Returns the day that should follow an offer. If you keep the job, no route changes. Otherwise the
+// taker takes the route that it was quoted.
+pub spec fn day_due(before: Day, preview: OfferPreview, sale: Sale, rates: ByFirm<Rate>) -> Day? {
+  if sale.winner == :you { before } else { preview.quote(sale.winner, rates.of(sale.winner))?.day }
+}
+
+// Returns what the firm should gain by an offer. In a handover, you gain your saving less the
+// winning bid, and the taker gains that bid less its quote. Nobody else gains or loses a dollar.
+pub spec fn gain_due(firm: Firm, preview: OfferPreview, sale: Sale, rates: ByFirm<Rate>) -> Int? {
+  if sale.winner == :you { return 0 }
+  if firm == :you { return preview.saving(rates.you) - sale.price }
+  if firm != sale.winner { return 0 }
+  found = try preview.quote(sale.winner, rates.of(sale.winner))
+  sale.price - found.cost()
+}
+
+// Returns the change in a firm's profit.
+pub spec fn gain(before: Market, after: Market, firm: Firm, rates: ByFirm<Rate>) -> Int {
   after.profit(firm, rates.of(firm)) - before.profit(firm, rates.of(firm))
 }
 

@@ -28,6 +28,42 @@ proof fn next_is_unsold(market: Market) {
   claim (every sale in market.sales { sale.job != next }) and not is_offered(market.offers, next)
 }
 
+// A wagon that doesn't take on the job drives no farther.
+proof fn only_one_wagon_changes(before: Day, after: Day, winner: Firm, job: Job) {
+  require takes_on(before, after, winner, job)
+  claim every other: Firm {
+    if other != winner { miles(after, other) == miles(before, other) }
+  } by {
+    if other != winner { same_route_same_miles(after, before, other) }
+  }
+}
+
+proof fn pays_the_winner(before: Market, after: Market, sale: Sale) {
+  require after.sales == before.sales + [sale]
+  claim every firm: Firm {
+    after.fees(firm) == before.fees(firm) + if firm == sale.winner { sale.price } else { 0 }
+  }
+}
+
+// The routes after a handover keep the market's rules.
+proof fn handover_moves_everyone(market: Market, supposed: Day, planned: Day, sale: Sale) {
+  require not is_offered(market.offers, sale.job), leaves_out(market.day, supposed, sale.job)
+  require takes_on(supposed, planned, sale.winner, sale.job)
+  claim every firm: Firm { rooms_after(planned.trips.of(firm)) == 0 }
+  claim every firm: Firm, job: Job {
+    work_on(planned.route(firm), job)
+      == if has_job(market.sales, market.offers + [sale], firm, job) {
+        [:load, :unload]
+      } else {
+        []
+      }
+  }
+
+  moves_it_instead(market, supposed, planned, sale)
+  ends_empty_without(market, supposed, sale.job)
+  still_ends_empty(supposed, planned, sale.winner, sale.job)
+}
+
 // A handover moves the job's two stops to the taker's route, and changes the work on no other job.
 proof fn moves_it_instead(market: Market, supposed: Day, planned: Day, sale: Sale) {
   require not is_offered(market.offers, sale.job), leaves_out(market.day, supposed, sale.job)
@@ -51,6 +87,40 @@ proof fn moves_it_instead(market: Market, supposed: Day, planned: Day, sale: Sal
 proof fn drops_work(route: [Stop], dropped: Job, job: Job) {
   claim work_on(other_stops(route, dropped), job)
     == if job == dropped { [] } else { work_on(route, job) }
+}
+
+// You bear the change in miles and fines from the old day to the supposed one, which is your
+// saving. The taker bears the change from there, which is its quote.
+proof fn handover_pays_as_quoted(
+  before: Market,
+  after: Market,
+  supposed: Day,
+  sale: Sale,
+  rates: ByFirm<Rate>,
+) {
+  spec taker = sale.winner
+
+  require has_won(before.sales, :you, sale.job), not is_offered(before.offers, sale.job)
+  require taker != :you, after.sales == before.sales, after.offers == before.offers + [sale]
+  require leaves_out(before.day, supposed, sale.job), takes_on(supposed, after.day, taker, sale.job)
+  require every firm: Firm {
+    after.holdups.of(firm) - fines(after.day, firm)
+      == before.holdups.of(firm)
+        - fines(before.day, firm)
+        - (if firm == :you { all_fines(supposed) - all_fines(before.day) } else { 0 })
+        - (if firm == taker { all_fines(after.day) - all_fines(supposed) } else { 0 })
+  }
+
+  claim gain(before, after, :you, rates)
+    == added_cost(supposed, before.day, :you, rates.you) - sale.price
+  claim gain(before, after, taker, rates)
+    == sale.price - added_cost(supposed, after.day, taker, rates.of(taker))
+  claim taker == :ox or gain(before, after, :ox, rates) == 0
+  claim taker == :swift or gain(before, after, :swift, rates) == 0
+
+  only_two_wagons_change(before, supposed, after.day, sale)
+  pays_the_taker(before, after, sale)
+  prove every firm: Firm { after.fees(firm) == before.fees(firm) }
 }
 
 // The offered job is on no rival's route, so only your wagon and the taker's drive anywhere new.
