@@ -2,8 +2,13 @@
 import server/scenarios { becomes_true, run_command, start_command }
 import ./auction { Bid }
 import ./timetable { timetable }
+import ./testing/printed { squeezed_lines }
+import ./testing/sessions {
+  give_a_job, job_after, mistakes, prompt_for, prompt_with_offer, reply_in_town, stuck_in_town_72,
+}
 
-fn with_game(scene: fn()) { scenarios.run(main, autostart: false, scene) }
+// Every test that types at the game begins with this.
+pub fn with_game(scene: fn()) { scenarios.run(main, autostart: false, scene) }
 
 fn opened_bids(text: Str) -> List<Text> {
   text.lines().filter(line => line.starts_with("The bids: ")).map(line => "{line}")
@@ -172,40 +177,6 @@ test "the diary stays in order past midnight" with scenarios {
   })
 }
 
-// A line of each kind that's refused, and all that's said to it.
-const mistakes: List<(Text, Text)> = [
-  ("oops", "Type a bid in dollars, or pass. For the other commands, type help.\n"),
-  ("", "Type a bid in dollars, or pass. For the other commands, type help.\n"),
-  ("score ox", "Type a bid in dollars, or pass. For the other commands, type help.\n"),
-  ("s 1", "Type a bid in dollars, or pass. For the other commands, type help.\n"),
-  ("-4", "A bid is a whole number of dollars, 0 or more.\n"),
-  ("9".repeat(30), "That's more money than there is. To stay out of this one, type pass.\n"),
-  ("quote 13", "Give the number of a job on the list, as in: quote 7\n"),
-  ("route mule", "Give the name of a firm, as in: route ox\n"),
-  ("offer", give_a_job),
-  ("offer 12 50", "Job 12 isn't yours.\n"),
-]
-
-const give_a_job = "Give a job that you've won, and the most that you'll pay, as in: offer 3 90\n"
-
-const leaving = "You leave before the bidding is over. This was town"
-
-// Returns what's printed from the end of `earlier` until the game waits for the line after `line`.
-fn reply_in_town(seed: u64, earlier: Str, line: Str) -> Text {
-  farewell = "{leaving} {seed}.\n"
-  before = run_command("--seed {seed}", input: earlier).stdout.trim_suffix(farewell)
-  after = run_command("--seed {seed}", input: "{earlier}{line}\n").stdout.trim_suffix(farewell)
-  after.strip_prefix(before) else panic("the two games begin alike")
-}
-
-fn prompt_for(job: Int) -> Text {
-  "Your bid for job {job}? (dollars, pass, jobs, quote N, route, map, help)\n"
-}
-
-fn prompt_with_offer(job: Int) -> Text {
-  "Your bid for job {job}? (dollars, pass, jobs, quote N, offer N, route, map, help)\n"
-}
-
 test "a mistake gets its message and the prompt, and nothing else" with scenarios {
   with_game(() => {
     for (line, message) in mistakes { expect reply_in_town(1, "", line) == message + prompt_for(1) }
@@ -370,8 +341,6 @@ test "a warning is printed even if nobody can take the job" with scenarios {
   })
 }
 
-const stuck_in_town_72 = "pass\n0\n" + "pass\n".repeat(5)
-
 test "you're told which rivals can't fit an offered job" with scenarios {
   with_game(() => {
     expect reply_in_town(44, "pass\n0\npass\n", "offer 2").ends_with(
@@ -385,11 +354,6 @@ test "you're told which rivals can't fit an offered job" with scenarios {
 // Returns the opening of an offer's bids, which comes before the blank line.
 fn offer_in_town(seed: u64, earlier: Str, line: Str) -> List<Text> {
   reply_in_town(seed, earlier, line).cut_text("\n\n--- Job ").0.lines().map(each => "{each}")
-}
-
-// Returns the screen of the job that's up for bids after this line, with its prompt.
-fn job_after(seed: u64, earlier: Str, line: Str) -> Text {
-  reply_in_town(seed, earlier, line).cut_text("\n\n").1 else panic("a job follows the bids")
 }
 
 test "a rival takes over a job, and the one that's up for bids is shown afresh" with scenarios {
@@ -493,7 +457,7 @@ test "a taker that lowers your fines is credited with them, and you're told noth
       .contains("  14:04-14:12  unload 2 Baptiste       0\n")
 
     played = run_command("--seed 100", input: handed_over + "pass\n".repeat(9)).stdout
-    lines = played.lines().map(line => line.words().list().join(" "))
+    lines = squeezed_lines(played)
     expect lines.has("Holdups -$26 $26 $0") and lines.has("Profit -$530 $186 $103")
   })
 }
@@ -527,8 +491,7 @@ test "the other screens tell of a handover" with scenarios {
 test "a handover is listed after the true costs, and has a row in the books" with scenarios {
   with_game(() => {
     played = run_command("--seed 4", input: "100\noffer 1 150\n" + "pass\n".repeat(11)).stdout
-    lines = (played.cut_text("(* won it):\n").1 else "").lines()
-      .map(line => line.words().list().join(" "))
+    lines = squeezed_lines(played.cut_text("(* won it):\n").1 else "")
     expect lines[1].starts_with("1 Abbott $100 *$192 ")
     expect lines[13..17] == [
       "Swift took over job 1 for $101. It saved you $192, and cost Swift $54.",
@@ -574,7 +537,7 @@ test "the score is a table with the best profit first, and the same job's prompt
 
 // Returns the score's heading and its three rows, with one space between the cells.
 fn score_in_town(seed: u64, earlier: Str, line: Str) -> List<Text> {
-  lines = reply_in_town(seed, earlier, line).lines().map(each => each.words().list().join(" "))
+  lines = squeezed_lines(reply_in_town(seed, earlier, line))
   [lines[0]] + lines[2..5]
 }
 

@@ -1,7 +1,7 @@
 import ./market { Sale }
 import ./town { Place, Town }
 import ./testing/games { Player, game_after, random_turns }
-import ./testing/printed { blocks_apart, minutes_in, number_in }
+import ./testing/printed { blocks_apart, minutes_in, number_in, squeezed_lines }
 import ./testing/towns { at, day_of, move, waiting_town }
 
 test "the diary tells the firms' day in order, with empty miles, waits and fines" {
@@ -160,9 +160,9 @@ test "the true costs that are printed are each firm's own quotes, and explain it
   }
 
   text = moving_day(game)
-  printed = (text.cut_text("(* won it):\n").1 else "").lines().map(line => line.words().list())
-  expect printed[0] == ["Job", "Family", "Price", "You", "Ox", "Swift"]
-  expect printed[1..13].map(words => words.join(" ")) == rows.map(cells => cells.join(" "))
+  printed = squeezed_lines(text.cut_text("(* won it):\n").1 else "")
+  expect printed[0] == "Job Family Price You Ox Swift"
+  expect printed[1..13] == rows.map(cells => cells.join(" "))
   expect figures(text, "Profit") == profits
 }
 

@@ -4,13 +4,11 @@ import ./testing/games {
   turns_in_first_towns,
 }
 import ./testing/pricing { bill, model_cost }
-import ./testing/printed { blocks_apart, minutes_in, number_in }
-import ./testing/towns { at, day_of, holdup_town }
-
-// Adds up the miles in the first column of a printed route.
-fn printed_miles(text: Str) -> Int {
-  text.lines().filter_map(line => line.trim_prefix("*").words().first()?.to_int()).sum()
+import ./testing/printed {
+  amount_before, charge_for_holdups, listed_cost, minutes_in, number_in, price_of, printed_miles,
+  printed_tie_order, squeezed_lines, text_after,
 }
+import ./testing/towns { day_of, holdup_town }
 
 test "the route that's shown with a quote is the one that you get by winning" (
   seed: u64,
@@ -80,20 +78,14 @@ test "the gossip line gives each rival's cost at the guessed rate, and not at it
   expect next_job(game).contains("Gossip says it would cost Ox about $126 and Swift about $140.")
 }
 
-// Returns the rest of the first line that has this label.
-fn after(text: Str, label: Str) -> Text {
-  rest = text.cut_text(label).1 else panic("there's no {label}")
-  rest.lines()[0]
-}
-
 test "the tie order that's shown is the one that settles the tie" (
   seed: u64,
   offsets: [Offset; job_count],
 ) {
   var game = Game.new(seed), ranks = [(0, 1, "You"), (0, 2, "Ox"), (0, 3, "Swift")]
   for offset in offsets {
-    shown = after(next_job(game), "Tie order: ").trim_suffix(".").split_text(", ").list()
-    expect shown == ranks.sorted().map(rank => rank.2)
+    shown = printed_tie_order(next_job(game))
+    expect shown == ranks.sorted().map(rank => "{rank.2}")
 
     before = game
     sale = game.bid(max(bid_to_match(game) + offset, 0))
@@ -107,32 +99,6 @@ test "the tie order that's shown is the one that settles the tie" (
 }
 
 type JobsSold = Int where 0 <= it < job_count
-
-// Works out a printed route's miles and fines from its addresses and times alone.
-fn price_of(text: Str, game: Game) -> Int {
-  var here = at("E5"), price = 0
-  for line in text.lines() {
-    (place, fine) = match line.trim_prefix("*").words().list() {
-      [_, place, _, "load" | "home", ..] => (at(place), 0)
-      [_, place, time, "unload", number, ..] => {
-        job = game.market.day.town.jobs[number_in(number) - 1]
-        (at(place), 2 * max(minutes_in(time[6..]) - job.due, 0))
-      }
-      else => continue
-    }
-
-    price += blocks_apart(here, place) * game.rates.you + fine
-    here = place
-  }
-
-  expect here == at("E5")
-  price
-}
-
-// Reads a printed quote's charge for holding up rivals.
-fn charge_for_holdups(shown: Str) -> Int {
-  amount_before(after(shown, " more miles at "), " for holding up rivals")
-}
 
 test "each cost on the job list is the one that its quote gives a route for" (
   seed: u64,
@@ -150,8 +116,8 @@ test "each cost on the job list is the one that its quote gives a route for" (
       continue
     }
 
-    cost = number_in(after(shown, "Your extra cost is "))
-    expect number_in(after(listed[job.number], "would cost you ")) == cost
+    cost = number_in(text_after(shown, "Your extra cost is "))
+    expect number_in(text_after(listed[job.number], "would cost you ")) == cost
     holdups = charge_for_holdups(shown)
     expect price_of(shown, game) - price_of(your_route(game), game) + holdups == cost
     expect shown.lines().filter(line => line.starts_with("*")).map(line => line.words().list()[2])
@@ -189,19 +155,19 @@ test "your profit moves by your bid less the cost that you were shown, and by no
   for offset in offsets {
     before = game
     bid = max(bid_to_match(game) + offset, 0)
-    gain = bid - number_in(after(next_job(game), "Your extra cost is "))
+    gain = bid - number_in(text_after(next_job(game), "Your extra cost is "))
     sale = game.bid(bid)
     opened = opening(before, game, sale)
-    expect after(opened, "The bids: ")
+    expect text_after(opened, "The bids: ")
       == "You {dollars(bid)}, Ox {dollars(bid_of(sale.bids, :ox))}, Swift {dollars(bid_of(sale.bids, :swift))}."
     if sale.winner == :you {
       profit += gain
-      expect number_in(after(opened, if gain < 0 { "You lose " } else { "You make " }))
+      expect number_in(text_after(opened, if gain < 0 { "You lose " } else { "You make " }))
         == gain.abs()
-      expect number_in(after(opened, "your profit stands at ")) == profit
+      expect number_in(text_after(opened, "your profit stands at ")) == profit
     }
 
-    expect number_in(after(your_route(game), "Your profit stands at ")) == profit
+    expect number_in(text_after(your_route(game), "Your profit stands at ")) == profit
   }
 }
 
@@ -211,11 +177,6 @@ test "the map has the route that you'd get by winning, and leaves out the rivals
   _ = game.bid(0)
   expect shown.starts_with(street_map(game.market.day, :you, game.market.day.town.jobs[1..]))
   expect shown.contains("if you win job 3.")
-}
-
-// Returns the cost that the job list shows, if it shows one.
-fn listed_cost(game: Game, number: Int) -> Int? {
-  job_list(game).lines()[number].cut_text("would cost you ").1.map(number_in)
 }
 
 test "the falls that are shown are the three largest that winning brings to the job list" (
@@ -368,7 +329,7 @@ fn check_holdups(seed: u64, wins: [Bool]) -> Int {
     last_quotes = job_quote(game, job_count).split_text("Suppose").map(part => "{part}")
     for shown in [next_job(game)] + last_quotes {
       if shown.contains("There's no quote") { continue }
-      added = holdup_lines(shown).map(line => number_in(after(line, "adding ")))
+      added = holdup_lines(shown).map(line => number_in(text_after(line, "adding ")))
       expect added.all(fine => fine > 0) and added.sum() == charge_for_holdups(shown)
     }
 
@@ -398,19 +359,13 @@ test "the holdup lines are right in the first towns" {
   expect List.filled_by(60, seed => check_holdups(u64(seed), wins)).sum() >= 10
 }
 
-// Returns the amount just before this label in a line, or 0 if the label isn't there.
-fn amount_before(line: Str, label: Str) -> Int {
-  (start, rest) = line.cut_text(label)
-  if rest is none { 0 } else { number_in(start.words().last() else "") }
-}
-
 // Checks what's printed when you look at the offer and when you make it, and returns the latter.
 fn check_offer(turn: Turn) -> Text {
   Turn { before, sale, after: game, .. } = turn
   job = sale.job
   shown = job_offer(before, job.number)
   heading = shown.lines()[0]
-  saving = number_in(after(shown, " you save "))
+  saving = number_in(text_after(shown, " you save "))
   fewer = printed_miles(your_route(before)) - printed_miles(shown)
   own = fewer * before.rates.you + amount_before(heading, " in fines")
   expect heading.contains("({fewer} fewer miles at ${before.rates.you}")
@@ -418,8 +373,7 @@ fn check_offer(turn: Turn) -> Text {
   expect own == price_of(your_route(before), before) - price_of(shown, before)
   expect saving == own + amount_before(heading, " for holding up rivals")
 
-  ties =
-    after(next_job(before), "Tie order: ").trim_suffix(".").split_text(", ").map(each => "{each}")
+  ties = printed_tie_order(next_job(before))
   lowest = Firm.all.filter(firm => sale.bids.of(firm) == sale.price).map(firm => firm.title)
   expect ties.first_where(title => lowest.has(title)) == sale.winner.title
 
@@ -427,8 +381,8 @@ fn check_offer(turn: Turn) -> Text {
   reason = if lowest.size > 1 { " by the tie order" } else { "" }
   var expected: List<Text> = ["{winner} job {job.number}{reason}."]
   gain = if sale.winner == :you { 0 } else { saving - sale.price }
-  profit = number_in(after(your_route(before), "Your profit stands at ")) + gain
-  expect number_in(after(your_route(game), "Your profit stands at ")) == profit
+  profit = number_in(text_after(your_route(before), "Your profit stands at ")) + gain
+  expect number_in(text_after(your_route(game), "Your profit stands at ")) == profit
   if sale.winner != :you {
     change = if gain < 0 { "lose {dollars(-gain)}" } else { "make {dollars(gain)}" }
     expected.push("You {change} on it, so your profit stands at {dollars(profit)}.")
@@ -465,9 +419,9 @@ fn warnings(game: Game, offered: Job) -> List<(Int, Int)> {
   between = lines[1 + timetable(game.preview_offer(offered).day, :you).lines().size..lines.size - 2]
   if between.is_empty() { return [] }
   expect between.size == 1
-  after(between[0], "Handing it over would add about ")
+  text_after(between[0], "Handing it over would add about ")
     .split_text(", ")
-    .map(part => (number_in(after(part, " for job ")), number_in(part)))
+    .map(part => (number_in(text_after(part, " for job ")), number_in(part)))
 }
 
 // Works out which jobs an offer should warn of, each with its rise.
@@ -555,7 +509,7 @@ fn check_score(game: Game, sold: Int, jobs: [Int], takings: [Int]) {
     route = show(game, :route(firm))
     miles = printed_miles(route)
     profit = if firm == :you {
-      number_in(after(route, "Your profit stands at "))
+      number_in(text_after(route, "Your profit stands at "))
     } else {
       game.profit(firm) + miles * (game.rates.of(firm) - game.gossip.rate(firm))
     }
@@ -565,7 +519,7 @@ fn check_score(game: Game, sold: Int, jobs: [Int], takings: [Int]) {
     rows.push((-profit, at, row))
   }
 
-  shown = score(game).lines().map(line => line.words().list().join(" "))
+  shown = squeezed_lines(score(game))
   expect shown[0] == "The score after {sold} of 12 jobs:"
   expect shown[2..5] == rows.sorted().map(row => row.2)
   expect shown.size == if is_guessed { 6 } else { 5 }
