@@ -1,6 +1,8 @@
 // These tests run the real main on a simulated machine.
 import server/scenarios { becomes_true, run_command, start_command }
 import ./auction { Bid }
+import ./screens/help { help }
+import ./screens/score { score }
 import ./timetable { timetable }
 import ./testing/printed { squeezed_lines }
 import ./testing/sessions {
@@ -126,8 +128,8 @@ test "a whole game prints the screens that are asked for, and opens the books la
       ("route ox", "Ox's route:\n" + timetable(game.market.day, :ox)),
       ("r swift", "Swift's route:\n" + timetable(game.market.day, :swift)),
       ("map", screens.map(game)),
-      ("score", screens.score(game)),
-      ("help", screens.help()),
+      ("score", score(game)),
+      ("help", help()),
     ] + mistakes {
       input += "{line}\n"
       expected += screens.prompt(game) + answer
@@ -229,13 +231,6 @@ test "a rival's route is shown as yours is, with no stars and no profit" with sc
              6  C2  14:36        home
       {prompt_with_offer(5)}
       """
-  })
-}
-
-test "the help mentions the rivals' routes" with scenarios {
-  with_game(() => {
-    help = reply_in_town(1, "", "help")
-    expect help.contains("route ox") and help.contains("route swift")
   })
 }
 
@@ -511,96 +506,11 @@ test "a handover is listed after the true costs, and has a row in the books" wit
   })
 }
 
-test "the help explains offers" with scenarios {
-  with_game(() => {
-    help = reply_in_town(1, "", "help")
-    expect help.contains("\n  offer 3  ") and help.contains("\n  offer 3 90  ")
-    expect help.contains("once, at any prompt") and help.contains("Handing it over would add")
-  })
-}
-
-test "the score is a table with the best profit first, and the same job's prompt follows"
-    with scenarios {
-  table_of_town_4 = """
-    The score after 1 of 12 jobs:
-    Firm   Jobs  Miles  Takings  Profit
-    Ox        0      0       $0      $0
-    Swift     0      0       $0      $0
-    You       1     16     $100    -$92
-
-    """
-  with_game(() => {
-    expect reply_in_town(4, "100\n", "score") == table_of_town_4 + prompt_with_offer(2)
-    expect reply_in_town(4, "100\noffer 1 100\n", "s") == table_of_town_4 + prompt_for(2)
-  })
-}
-
-// Returns the score's heading and its three rows, with one space between the cells.
-fn score_in_town(seed: u64, earlier: Str, line: Str) -> List<Text> {
-  lines = squeezed_lines(reply_in_town(seed, earlier, line))
-  [lines[0]] + lines[2..5]
-}
-
-test "of equal profits in the score, yours comes first" with scenarios {
-  idle: List<Text> = ["Ox 0 0 $0 $0", "Swift 0 0 $0 $0"]
-  with_game(() => {
-    expect score_in_town(4, "", "score")
-      == ["The score after 0 of 12 jobs:", "You 0 0 $0 $0"] + idle
-    expect score_in_town(18, "250\n", "S")[1..] == ["You 1 18 $250 $106"] + idle
-    expect score_in_town(18, "144\n", "S")[1..] == ["You 1 18 $144 $0"] + idle
-  })
-}
-
-test "your profit in the score is net of your fines" with scenarios {
-  with_game(() => {
-    expect score_in_town(30, "0\n0\n", "SCORE")[3] == "You 2 30 $0 -$424"
-    shown = score_in_town(18, "0\n".repeat(11), "score")
-    expect shown[0] == "The score after 11 of 12 jobs:" and shown[3] == "You 11 104 $0 -$4,614"
-  })
-}
-
-// Swift really makes $47 here, which would tell you that it pays $9 a mile.
-test "the score guesses a rival's profit, and says so" with scenarios {
-  with_game(() => {
-    expect reply_in_town(4, "100\noffer 1 150\n", "score") == """
-      The score after 1 of 12 jobs:
-      Firm   Jobs  Miles  Takings  Profit
-      Swift     1      6     $101     $35
-      Ox        0      0       $0      $0
-      You       0      0      -$1     -$1
-      The rivals' profits are guesses from the gossip, since their rates are secret.
-      {prompt_for(2)}
-      """
-  })
-}
-
-test "a game goes the same however often you look at the score" with scenarios {
-  with_game(() => {
-    moves = ["100", "offer 1 150", "0", "offer 2 0"].map(each => "{each}") + List.filled(10, "90")
-    plain = run_command("--seed 4", input: moves.join("\n")).stdout
-    looked = run_command("--seed 4", input: moves.map(line => "score\ns\n{line}").join("\n")).stdout
-
-    // Each score is taken out, with the prompt that follows it.
-    parts = looked.split_text("The score after ").list()
-    rest = parts[1..].map(part => "{part.cut_text("map, help)\n").1 else ""}")
-    expect rest.size == 2 * moves.size and plain.contains("=== MOVING DAY")
-    expect parts[0] + rest.join("") == plain
-  })
-}
-
 test "a game goes the same however often you look at an offer" with scenarios {
   with_game(() => {
     rest = "offer 1 150\n0\njobs\n" + "90\n".repeat(10)
     plain = reply_in_town(4, "100\n", rest)
     expect plain.contains("=== MOVING DAY")
     expect reply_in_town(4, "100\noffer 1\noffer 1\n", rest) == plain
-  })
-}
-
-test "the help explains the score" with scenarios {
-  with_game(() => {
-    expect reply_in_town(1, "", "help").contains(
-      "\n  score       show who's ahead, with a guess at the rivals' profits, as does s\n"
-    )
   })
 }

@@ -3,16 +3,17 @@ import unicode
 import ./auction { tie_order }
 import ./commands { Screen }
 import ./cost_changes { CostChange, falls, rises }
-import ./costs { fine_per_minute, fines, highest_rate, lowest_rate }
+import ./costs { fines }
 import ./firms { Firm }
 import ./game { Game, look_alike }
 import ./holdups { Holdup }
 import ./market { Market, Refusal, Sale }
 import ./quotes { Quote, quote }
-import ./standings { standings }
+import ./screens/help { help }
+import ./screens/score { score }
 import ./street_map { street_map }
 import ./timetable { timetable }
-import ./town { Job, JobNumber, job_count, minutes_per_mile, minutes_per_room, wagon_capacity }
+import ./town { Job, JobNumber, job_count, wagon_capacity }
 import ./words { address, clock, does, dollars, household, mention }
 
 pub fn greeting(game: Game) -> Text { welcome(game) + "\n" + next_job(game) }
@@ -41,37 +42,6 @@ pub fn show(game: Game, screen: Screen) -> Text {
     :score => score(game)
     :help => help()
   }
-}
-
-pub fn help() -> Text {
-  """
-    The lowest bid wins the job, and is paid what it bid. A tie goes to the firm
-    with the fewest jobs, and then to the first of you, Ox and Swift.
-    Each firm has one wagon, which holds {wagon_capacity} rooms and takes {minutes_per_mile} minutes a mile.
-    A mile costs a firm from ${lowest_rate} to ${highest_rate}, and each knows only its own rate.
-    Loading or unloading takes {minutes_per_room} minutes a room. Loading waits for the window to
-    open, and unloading waits for the home to be emptied. The fine for finishing
-    after the window is ${fine_per_minute} a minute, and a firm that makes another late pays it.
-    Your extra cost covers all of that, so you keep whatever you bid above it.
-    You may offer each job that you've won to the rivals, once, at any prompt. Your
-    sealed bid is the most that you'll pay. If it's the lowest, you keep the job.
-    If not, the winner takes it over and you pay its bid, but keep your own fee.
-    When you look at an offer, the line "Handing it over would add" estimates how
-    much more up to three unsold jobs would then cost you.
-
-      120         bid $120
-      pass        don't bid on this job
-      jobs        list the jobs, with who won them or what they'd cost you now
-      quote 7     show the route behind job 7's cost
-      offer 3     show what you'd save without your job 3
-      offer 3 90  offer job 3 to the rivals, and pay at most $90
-      route       show the route that you have so far, as does route you
-      route ox    show Ox's route so far, or Swift's with route swift
-      map         draw your route with this job, and the jobs to come
-      score       show who's ahead, with a guess at the rivals' profits, as does s
-      quit        leave the game
-
-    """
 }
 
 pub fn job_list(game: Game) -> Text {
@@ -196,28 +166,6 @@ pub fn map(game: Game) -> Text {
   unsold = game.market.unsold()
   street_map(game.next_quote(:you).day, :you, yours + unsold)
     + "This is your route if you win job {unsold[0].number}. + loads a job, and - unloads it.\n"
-}
-
-pub fn score(game: Game) -> Text {
-  rows = standings(game)
-  var lines: List<List<Text>> = [["Firm", "Jobs", "Miles", "Takings", "Profit"]]
-  for row in rows {
-    lines.push([
-      row.firm.title,
-      "{row.jobs}",
-      "{row.miles}",
-      dollars(row.takings),
-      dollars(row.profit),
-    ])
-  }
-
-  var text = "The score after {game.market.sales.size} of {job_count} jobs:\n"
-  text += unicode.format_table(lines, [:left, :right, :right, :right, :right])
-  if rows.any(row => row.firm != :you and row.miles > 0) {
-    text += "The rivals' profits are guesses from the gossip, since their rates are secret.\n"
-  }
-
-  text
 }
 
 pub fn prompt(game: Game) -> Text {

@@ -1,12 +1,10 @@
-import ./town { Town }
 import ./testing/games {
-  Offset, Player, Turn, bid_of, bid_to_match, game_after, offerable, random_turns,
-  turns_in_first_towns,
+  Offset, Player, Turn, bid_of, bid_to_match, game_after, offerable, turns_in_first_towns,
 }
 import ./testing/pricing { bill, model_cost }
 import ./testing/printed {
   amount_before, charge_for_holdups, listed_cost, minutes_in, number_in, price_of, printed_miles,
-  printed_tie_order, squeezed_lines, text_after,
+  printed_tie_order, text_after,
 }
 import ./testing/towns { day_of, holdup_town }
 
@@ -499,54 +497,4 @@ test "where the taker's timing can't matter, a handover brings just the rises th
   })
 
   expect told >= 100 and spared >= 100
-}
-
-// Checks the printed score against the printed routes, and against the jobs and the takings that an
-// onlooker has counted.
-fn check_score(game: Game, sold: Int, jobs: [Int], takings: [Int]) {
-  var rows = List<(Int, Int, Text)>(), is_guessed = false
-  for at, firm in Firm.all {
-    route = show(game, :route(firm))
-    miles = printed_miles(route)
-    profit = if firm == :you {
-      number_in(text_after(route, "Your profit stands at "))
-    } else {
-      game.profit(firm) + miles * (game.rates.of(firm) - game.gossip.rate(firm))
-    }
-
-    if firm != :you and jobs[at] > 0 { is_guessed = true }
-    row = "{firm.title} {jobs[at]} {miles} {dollars(takings[at])} {dollars(profit)}"
-    rows.push((-profit, at, row))
-  }
-
-  shown = squeezed_lines(score(game))
-  expect shown[0] == "The score after {sold} of 12 jobs:"
-  expect shown[2..5] == rows.sorted().map(row => row.2)
-  expect shown.size == if is_guessed { 6 } else { 5 }
-}
-
-test "at every prompt, the score agrees with the routes and the opened bids" {
-  var handovers = 0, held_up = 0
-  player = Player { bid_chance: 0.6, highest_bid: 150, offer_chance: 0.2 }
-  for seed in 0..60 {
-    var sold = 0, jobs = [0, 0, 0], takings = [0, 0, 0]
-    for turn in random_turns(u64(seed), player) {
-      check_score(turn.before, sold, jobs, takings)
-      jobs[Int(turn.sale.winner)] += 1
-      takings[Int(turn.sale.winner)] += turn.sale.price
-      if turn.is_offer {
-        // The job and the price come from you, so this changes nothing if you're the winner.
-        jobs[0] -= 1
-        takings[0] -= turn.sale.price
-      } else {
-        sold += 1
-        if turn.before.market.holdups.you != 0 { held_up += 1 }
-      }
-
-      if turn.is_handover() { handovers += 1 }
-    }
-  }
-
-  // Handovers and holdups were among those checked.
-  expect handovers >= 20 and held_up >= 10
 }
