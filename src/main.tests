@@ -2,6 +2,7 @@
 import server/scenarios { becomes_true, run_command, start_command }
 import ./auction { Bid }
 import ./screens/help { help }
+import ./screens/job_list { job_list }
 import ./screens/score { score }
 import ./timetable { timetable }
 import ./testing/printed { squeezed_lines }
@@ -120,7 +121,7 @@ test "a whole game prints the screens that are asked for, and opens the books la
   for number in 1..=12 {
     expected += screens.next_job(game)
     for (line, answer) in [
-      ("jobs", screens.job_list(game)),
+      ("jobs", job_list(game)),
       ("quote {13 - number}", screens.job_quote(game, 13 - number)),
       ("offer {max(number - 1, 1)}", screens.job_offer(game, max(number - 1, 1))),
       ("route", screens.your_route(game)),

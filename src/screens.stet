@@ -1,5 +1,4 @@
 // What the player reads while the bidding goes on.
-import unicode
 import ./auction { tie_order }
 import ./commands { Screen }
 import ./cost_changes { CostChange, falls, rises }
@@ -10,6 +9,7 @@ import ./holdups { Holdup }
 import ./market { Market, Refusal, Sale }
 import ./quotes { Quote, quote }
 import ./screens/help { help }
+import ./screens/job_list { job_list }
 import ./screens/score { score }
 import ./street_map { street_map }
 import ./timetable { timetable }
@@ -42,38 +42,6 @@ pub fn show(game: Game, screen: Screen) -> Text {
     :score => score(game)
     :help => help()
   }
-}
-
-pub fn job_list(game: Game) -> Text {
-  town = game.market.day.town
-  var lines: List<List<Text>> = [["Job", "Family", "Move", "Rooms", "Window", "After", "Standing"]]
-  for job in town.jobs {
-    lines.push([
-      "{job.number}",
-      household(job),
-      "{address(job.from)} to {address(job.to)}",
-      "{job.rooms}",
-      "{clock(job.ready)}-{clock(job.due)}",
-      town.tenant(job.to).map(tenant => "job {tenant.number}") else "",
-      standing(game, job),
-    ])
-  }
-
-  unicode.format_table(lines, [:right, :left, :left, :right])
-    + "Those costs change as jobs are won. Type quote and a number to see a route.\n"
-}
-
-fn standing(game: Game, job: Job) -> Text {
-  if game.market.handover_of(job) is some(handover) {
-    return "{handover.winner.title} took over at {dollars(handover.price)}"
-  }
-
-  if game.market.sale_of(job) is some(sale) {
-    return "{sale.winner.title} won at {dollars(sale.price)}"
-  }
-
-  found = quote(game.market.day, :you, game.rates.you, job) else return "no quote yet"
-  "would cost you {dollars(found.cost())}"
 }
 
 // Presents the job that's up for bids.

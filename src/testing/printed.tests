@@ -1,6 +1,6 @@
 // Reads what the game prints, as a player would.
 import /src/game { Game }
-import /src/screens { job_list }
+import /src/screens/job_list { job_list }
 import /src/town { Place }
 import ./towns { at }
 
