@@ -3,6 +3,7 @@ import server/scenarios { becomes_true, run_command, start_command }
 import ./auction { Bid }
 import ./screens/help { help }
 import ./screens/job_list { job_list }
+import ./screens/job_quote { job_quote, next_job }
 import ./screens/score { score }
 import ./timetable { timetable }
 import ./testing/printed { squeezed_lines }
@@ -119,10 +120,10 @@ test "a whole game prints the screens that are asked for, and opens the books la
   var game = Game.new(7), input = ""
   var expected = screens.welcome(game) + "\n"
   for number in 1..=12 {
-    expected += screens.next_job(game)
+    expected += next_job(game)
     for (line, answer) in [
       ("jobs", job_list(game)),
-      ("quote {13 - number}", screens.job_quote(game, 13 - number)),
+      ("quote {13 - number}", job_quote(game, 13 - number)),
       ("offer {max(number - 1, 1)}", screens.job_offer(game, max(number - 1, 1))),
       ("route", screens.your_route(game)),
       ("route you", screens.your_route(game)),

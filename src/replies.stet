@@ -4,6 +4,7 @@ import ./commands { Command }
 import ./game { Game, look_alike }
 import ./report
 import ./screens
+import ./screens/job_quote { next_job }
 import ./town { JobNumber }
 
 // Returns what to print, or none if the player quits.
@@ -53,7 +54,7 @@ spec fn offers_one(before: Game, after: Game, number: JobNumber, yours: Bid) -> 
 fn place_bid(edit game: Game, bid: Bid?) -> Text {
   before = game
   sale = game.bid(bid)
-  next = if game.is_over() { report.moving_day(game) } else { screens.next_job(game) }
+  next = if game.is_over() { report.moving_day(game) } else { next_job(game) }
   screens.opening(before, game, sale) + "\n" + next
 }
 
@@ -63,7 +64,7 @@ fn make_offer(edit game: Game, number: JobNumber, most: Bid) -> Text {
 
   before = game
   sale = game.offer(job, most)
-  screens.offer_opening(before, game, sale) + "\n" + screens.next_job(game)
+  screens.offer_opening(before, game, sale) + "\n" + next_job(game)
 }
 
 // Types the same line in two games that differ only in the rivals' secrets. If the bidding goes on,

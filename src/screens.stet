@@ -1,20 +1,19 @@
 // What the player reads while the bidding goes on.
-import ./auction { tie_order }
 import ./commands { Screen }
-import ./cost_changes { CostChange, falls, rises }
+import ./cost_changes { CostChange, rises }
 import ./costs { fines }
 import ./firms { Firm }
 import ./game { Game, look_alike }
-import ./holdups { Holdup }
-import ./market { Market, Refusal, Sale }
-import ./quotes { Quote, quote }
+import ./market { Refusal, Sale }
+import ./quotes { quote }
 import ./screens/help { help }
 import ./screens/job_list { job_list }
+import ./screens/job_quote { job_quote, next_job }
 import ./screens/score { score }
 import ./street_map { street_map }
 import ./timetable { timetable }
 import ./town { Job, JobNumber, job_count, wagon_capacity }
-import ./words { address, clock, does, dollars, household, mention }
+import ./words { address, does, dollars, itemized }
 
 pub fn greeting(game: Game) -> Text { welcome(game) + "\n" + next_job(game) }
 
@@ -43,50 +42,6 @@ pub fn show(game: Game, screen: Screen) -> Text {
     :help => help()
   }
 }
-
-// Presents the job that's up for bids.
-pub fn next_job(game: Game) -> Text {
-  job = game.market.unsold()[0]
-  var text = "--- Job {job.number} of {job_count} ---\n"
-  text += describe(game.market, job) + priced_route(game.next_quote(:you), job) + best_falls(game)
-  guesses = Firm.you.rivals().map(firm => {
-    "{firm.title} about {dollars(game.gossip.cost(game.market, firm))}"
-  })
-
-  ties = tie_order(game.market.jobs_held()).map(firm => firm.title)
-  text + "Gossip says it would cost {guesses.join(" and ")}.\nTie order: {ties.join(", ")}.\n"
-}
-
-fn best_falls(game: Game) -> Text {
-  best = falls(game.market, :you, game.rates.you)
-    .first_items(3)
-    .map(change => { "job {change.job.number} by {dollars(change.fall())}" })
-
-  if best.is_empty() { "" } else { "Winning it would cheapen {best.join(", ")}.\n" }
-}
-
-// Shows the route behind a job's cost, and behind any lower one that winning the next job brings.
-pub fn job_quote(game: Game, number: JobNumber) -> Text {
-  market = game.market
-  job = market.job(number)
-  if market.sale_of(job) is some(sale) {
-    later = market.handover_of(job).map(handover => ", and then {sold_to(handover)}") else ""
-    return "Job {number} went {sold_to(sale)}{later}.\n"
-  }
-
-  var text = describe(market, job)
-  found = quote(market.day, :you, game.rates.you, job)
-    else return text + "There's no quote until someone is hired to empty that home.\n"
-  text += priced_route(found, job)
-  if falls(market, :you, game.rates.you).first_where(each => each.job == job) is some(change) {
-    text += "Suppose that you win job {market.unsold()[0].number} first.\n"
-    text += priced_route(change.then, job)
-  }
-
-  text
-}
-
-fn sold_to(sale: Sale) -> Text { "to {mention(sale.winner)} for {dollars(sale.price)}" }
 
 // Shows what you'd save by handing a job over, what that would make dearer, and what the rivals are
 // guessed to make of it.
@@ -140,41 +95,6 @@ pub fn prompt(game: Game) -> Text {
   market = game.market
   offer = if market.sales.any(sale => market.refusal(sale.job) is none) { " offer N," } else { "" }
   "Your bid for job {market.unsold()[0].number}? (dollars, pass, jobs, quote N,{offer} route, map, help)\n"
-}
-
-fn describe(market: Market, job: Job) -> Text {
-  var text = "{household(job)}: {job.rooms.with_noun("room", "rooms")}"
-  text += " from {address(job.from)} to {address(job.to)},"
-  text += " between {clock(job.ready)} and {clock(job.due)}.\n"
-  if market.day.town.tenant(job.to) is some(tenant) {
-    mover = market.mover(tenant).map(firm => "won by {mention(firm)}") else "not sold yet"
-    text += "{household(tenant)} must leave {address(job.to)} first (job {tenant.number}, {mover}).\n"
-  }
-
-  text
-}
-
-fn priced_route(found: Quote, job: Job) -> Text {
-  // The route that you're quoted is always part of a real day.
-  proved require found.day.supposed is none
-
-  miles = "{found.extra_miles} more miles at {dollars(found.rate)}"
-  parts = itemized(miles, found.own_fines, found.rivals_fines)
-  "Your extra cost is {dollars(found.cost())} ({parts}), by this route:\n"
-    + timetable(found.day, :you, job)
-    + found.holdups.map(holdup_line).join("")
-}
-
-fn itemized(miles: Str, own_fines: Int, rivals_fines: Int) -> Text {
-  var parts: List<Text> = [miles]
-  if own_fines != 0 { parts.push("{dollars(own_fines)} in fines") }
-  if rivals_fines != 0 { parts.push("{dollars(rivals_fines)} for holding up rivals") }
-  parts.join(", ")
-}
-
-fn holdup_line(holdup: Holdup) -> Text {
-  "It holds up {holdup.firm.title}: job {holdup.job.number} ends at {clock(holdup.ends)}"
-    + " instead of {clock(holdup.ended)}, adding {dollars(holdup.added_fine)} in fines.\n"
 }
 
 // Opens the bids. `before` is the game as it was when they were made.

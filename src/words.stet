@@ -17,6 +17,14 @@ pub fn dollars(amount: Int) -> Text {
   if amount < 0 { "-${(-amount).with_commas()}" } else { "${amount.with_commas()}" }
 }
 
+// Lists the parts of a cost or a saving, and leaves out any fines of $0.
+pub fn itemized(miles: Str, own_fines: Int, rivals_fines: Int) -> Text {
+  var parts: List<Text> = [miles]
+  if own_fines != 0 { parts.push("{dollars(own_fines)} in fines") }
+  if rivals_fines != 0 { parts.push("{dollars(rivals_fines)} for holding up rivals") }
+  parts.join(", ")
+}
+
 // Names the firm in the middle of a sentence.
 pub fn mention(firm: Firm) -> Str {
   if firm == :you { "you" } else { firm.title }

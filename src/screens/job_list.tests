@@ -1,5 +1,6 @@
-import /src/screens { job_quote, your_route }
+import /src/screens { your_route }
 import /src/town { job_count }
+import ./job_quote { job_quote }
 import /src/testing/games { Offset, bid_to_match, game_after }
 import /src/testing/printed { charge_for_holdups, number_in, price_of, text_after }
 
