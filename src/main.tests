@@ -3,6 +3,7 @@ import server/scenarios { becomes_true, run_command, start_command }
 import ./auction { Bid }
 import ./screens/help { help }
 import ./screens/job_list { job_list }
+import ./screens/job_offer { job_offer }
 import ./screens/job_quote { job_quote, next_job }
 import ./screens/score { score }
 import ./timetable { timetable }
@@ -124,7 +125,7 @@ test "a whole game prints the screens that are asked for, and opens the books la
     for (line, answer) in [
       ("jobs", job_list(game)),
       ("quote {13 - number}", job_quote(game, 13 - number)),
-      ("offer {max(number - 1, 1)}", screens.job_offer(game, max(number - 1, 1))),
+      ("offer {max(number - 1, 1)}", job_offer(game, max(number - 1, 1))),
       ("route", screens.your_route(game)),
       ("route you", screens.your_route(game)),
       ("route ox", "Ox's route:\n" + timetable(game.market.day, :ox)),
@@ -233,118 +234,6 @@ test "a rival's route is shown as yours is, with no stars and no profit" with sc
              6  C2  14:36        home
       {prompt_with_offer(5)}
       """
-  })
-}
-
-test "looking at an offer shows the saving, the route and the gossip" with scenarios {
-  with_game(() => {
-    expect reply_in_town(4, "", "100").ends_with(prompt_with_offer(2))
-    expect reply_in_town(4, "100\n", "offer 1") == """
-      Without job 1 you save $192 (16 fewer miles at $12), by this route:
-      The wagon stays in its yard at E5.
-      Handing it over would add about $72 to your cost for job 2, $96 for job 5, $96 for job 7.
-      Gossip says it would cost Ox about $126.
-      Gossip says it would cost Swift about $66.
-      {prompt_with_offer(2)}
-      """
-    expect reply_in_town(4, "100\n", "offer 2") == "Job 2 isn't yours.\n" + prompt_with_offer(2)
-    expect reply_in_town(4, "pass\n", "offer 1") == "Job 1 isn't yours.\n" + prompt_for(2)
-  })
-}
-
-test "a saving has every fine that falls, with the old home emptied as planned" with scenarios {
-  with_game(() => {
-    expect reply_in_town(30, "0\n0\npass\n", "offer 1") == """
-      Without job 1 you save $444 (10 fewer miles at $9, $154 in fines, $200 for holding up rivals), by this route:
-         Miles  To  Time         Work               Aboard
-             5  I4  09:00-09:20  load 2 Baptiste         5
-             9  C1  12:50-13:10  unload 2 Baptiste       0  waits 174 min at the door
-             6  E5  13:34        home
-      Gossip says it would cost Ox about $88.
-      Gossip says it would cost Swift about $108.
-      {prompt_with_offer(4)}
-      """
-  })
-}
-
-test "the gossip's cost is below $0 for a rival that would empty a home sooner" with scenarios {
-  with_game(() => {
-    shown = reply_in_town(30, "0\n0\npass\n", "offer 2")
-    expect shown.starts_with(
-      "Without job 2 you save $298 (16 fewer miles at $9, $154 in fines), by"
-    )
-    expect shown.ends_with("""
-      Gossip says it would cost Ox about -$2.
-      Gossip says it would cost Swift about -$92.
-      {prompt_with_offer(4)}
-      """)
-  })
-}
-
-test "looking at an offer warns you of the jobs that a handover would make dearer" with scenarios {
-  with_game(() => {
-    expect reply_in_town(2617, "0\n", "offer 1") == """
-      Without job 1 you save $288 (24 fewer miles at $12), by this route:
-      The wagon stays in its yard at E5.
-      Handing it over would add about $216 to your cost for job 2, $168 for job 4, $144 for job 8.
-      Gossip says it would cost Ox about $240.
-      Gossip says it would cost Swift about $240.
-      {prompt_with_offer(2)}
-      """
-  })
-}
-
-// Returns what follows "Handing it over would add about" in an offer, if it has that line.
-fn warning_in_town(seed: u64, earlier: Str, line: Str) -> Text? {
-  reply_in_town(seed, earlier, line)
-    .cut_text("\nHanding it over would add about ").1
-    .map(rest => "{rest.lines()[0]}")
-}
-
-test "a warning names up to three jobs, and only those that rise" with scenarios {
-  with_game(() => {
-    // Job 2 is up, but doesn't rise.
-    expect warning_in_town(1, "0\n", "offer 1")
-      == "$88 to your cost for job 12, $66 for job 5, $44 for job 6."
-
-    // Your job 2 moves into job 1's old home. Jobs 4, 5, 7 and 11 get cheaper.
-    expect warning_in_town(18, "0\n0\npass\n", "offer 1")
-      == "$120 to your cost for job 9, $64 for job 12, $16 for job 8."
-    expect warning_in_town(3, "pass\n".repeat(10) + "0\n", "offer 11")
-      == "$110 to your cost for job 12."
-    for line in ["offer 1", "offer 2"] { expect warning_in_town(30, "0\n0\npass\n", line) is none }
-  })
-}
-
-test "a warning is an estimate, since the taker may empty a home later" with scenarios {
-  with_game(() => {
-    earlier = "0\npass\npass\n"
-    expect reply_in_town(9, earlier, "quote 4").contains("Your extra cost is $48 (")
-    expect warning_in_town(9, earlier, "offer 1") == "$72 to your cost for job 4, $160 for job 6."
-    expect job_after(9, earlier, "offer 1 240").contains("Your extra cost is $180 (")
-  })
-}
-
-test "a warning is printed even if nobody can take the job" with scenarios {
-  with_game(() => {
-    expect reply_in_town(134, "pass\n".repeat(3) + "0\n" + "pass\n".repeat(5), "offer 4") == """
-      Without job 4 you save $198 (18 fewer miles at $11), by this route:
-      The wagon stays in its yard at E5.
-      Handing it over would add about $88 to your cost for job 12, $82 for job 11.
-      Ox can't fit it.
-      Swift can't fit it.
-      {prompt_with_offer(10)}
-      """
-  })
-}
-
-test "you're told which rivals can't fit an offered job" with scenarios {
-  with_game(() => {
-    expect reply_in_town(44, "pass\n0\npass\n", "offer 2").ends_with(
-      "Gossip says it would cost Ox about $88.\nSwift can't fit it.\n" + prompt_with_offer(4)
-    )
-    expect reply_in_town(72, stuck_in_town_72, "offer 2")
-      .ends_with("at E5.\nOx can't fit it.\nSwift can't fit it.\n" + prompt_with_offer(8))
   })
 }
 
@@ -505,14 +394,5 @@ test "a handover is listed after the true costs, and has a row in the books" wit
       "Holdups $0 $0 $0",
       "Profit -$1 $346 $180",
     ]
-  })
-}
-
-test "a game goes the same however often you look at an offer" with scenarios {
-  with_game(() => {
-    rest = "offer 1 150\n0\njobs\n" + "90\n".repeat(10)
-    plain = reply_in_town(4, "100\n", rest)
-    expect plain.contains("=== MOVING DAY")
-    expect reply_in_town(4, "100\noffer 1\noffer 1\n", rest) == plain
   })
 }

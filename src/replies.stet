@@ -4,6 +4,7 @@ import ./commands { Command }
 import ./game { Game, look_alike }
 import ./report
 import ./screens
+import ./screens/job_offer { refused }
 import ./screens/job_quote { next_job }
 import ./town { JobNumber }
 
@@ -60,7 +61,7 @@ fn place_bid(edit game: Game, bid: Bid?) -> Text {
 
 fn make_offer(edit game: Game, number: JobNumber, most: Bid) -> Text {
   job = game.market.job(number)
-  if game.market.refusal(job) is some(reason) { return screens.refused(job, reason) }
+  if game.market.refusal(job) is some(reason) { return refused(job, reason) }
 
   before = game
   sale = game.offer(job, most)

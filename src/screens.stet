@@ -1,19 +1,19 @@
 // What the player reads while the bidding goes on.
 import ./commands { Screen }
-import ./cost_changes { CostChange, rises }
 import ./costs { fines }
 import ./firms { Firm }
 import ./game { Game, look_alike }
-import ./market { Refusal, Sale }
+import ./market { Sale }
 import ./quotes { quote }
 import ./screens/help { help }
 import ./screens/job_list { job_list }
+import ./screens/job_offer { job_offer }
 import ./screens/job_quote { job_quote, next_job }
 import ./screens/score { score }
 import ./street_map { street_map }
 import ./timetable { timetable }
-import ./town { Job, JobNumber, job_count, wagon_capacity }
-import ./words { address, does, dollars, itemized }
+import ./town { job_count, wagon_capacity }
+import ./words { address, does, dollars }
 
 pub fn greeting(game: Game) -> Text { welcome(game) + "\n" + next_job(game) }
 
@@ -40,43 +40,6 @@ pub fn show(game: Game, screen: Screen) -> Text {
     :map => map(game)
     :score => score(game)
     :help => help()
-  }
-}
-
-// Shows what you'd save by handing a job over, what that would make dearer, and what the rivals are
-// guessed to make of it.
-pub fn job_offer(game: Game, number: JobNumber) -> Text {
-  job = game.market.job(number)
-  if game.market.refusal(job) is some(reason) { return refused(job, reason) }
-
-  preview = game.preview_offer(job)
-  rate = game.rates.you
-  miles = "{preview.fewer_miles} fewer miles at {dollars(rate)}"
-  parts = itemized(miles, preview.own_fines, preview.rivals_fines)
-  guesses = Firm.you.rivals().map(firm => match game.gossip.handover_cost(preview, firm) {
-    some(cost) => "Gossip says it would cost {firm.title} about {dollars(cost)}.\n"
-    none => "{firm.title} can't fit it.\n"
-  })
-
-  "Without job {number} you save {dollars(preview.saving(rate))} ({parts}), by this route:\n"
-    + timetable(preview.day, :you)
-    + worst_rises(rises(game.market, preview, rate))
-    + guesses.join("")
-}
-
-fn worst_rises(found: [CostChange]) -> Text {
-  [first, ..] = found else return ""
-  others = found[1..].first_items(2)
-    .map(change => { ", {dollars(change.rise())} for job {change.job.number}" })
-
-  "Handing it over would add about {dollars(first.rise())} to your cost"
-    + " for job {first.job.number}{others.join("")}.\n"
-}
-
-pub fn refused(job: Job, reason: Refusal) -> Text {
-  match reason {
-    :not_yours => "Job {job.number} isn't yours.\n"
-    :offered_already => "Job {job.number} has been offered already.\n"
   }
 }
 

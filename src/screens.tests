@@ -1,9 +1,8 @@
 import ./testing/games {
   Offset, Player, Turn, bid_of, bid_to_match, game_after, offerable, turns_in_first_towns,
 }
-import ./testing/pricing { model_cost }
 import ./testing/printed {
-  amount_before, listed_cost, number_in, price_of, printed_miles, printed_tie_order, text_after,
+  amount_before, number_in, price_of, printed_miles, printed_tie_order, text_after,
 }
 
 test "you're told when a rival pays for holding you up" {
@@ -129,92 +128,4 @@ test "an offer's saving is that of its printed route, and a handover brings you 
   }
 
   expect openings.lines().any(line => line.starts_with("You keep") and line.ends_with("order."))
-}
-
-// Reads the jobs that an offer warns of, each with its rise. The line has to follow the timetable.
-fn warnings(game: Game, offered: Job) -> List<(Int, Int)> {
-  lines = job_offer(game, offered.number).lines()
-  between = lines[1 + timetable(game.preview_offer(offered).day, :you).lines().size..lines.size - 2]
-  if between.is_empty() { return [] }
-  expect between.size == 1
-  text_after(between[0], "Handing it over would add about ")
-    .split_text(", ")
-    .map(part => (number_in(text_after(part, " for job ")), number_in(part)))
-}
-
-// Works out which jobs an offer should warn of, each with its rise.
-fn model_warnings(game: Game, offered: Job) -> List<(Int, Int)> {
-  supposed = game.preview_offer(offered).day
-  rate = game.rates.you
-  var up = List<(Int, Int)>(), others = List<(Int, Int)>()
-  for at, job in game.market.unsold() {
-    now = model_cost(game.market.day, job, :you, rate) else continue
-    later = model_cost(supposed, job, :you, rate, supposed.supposed) else panic("it still fits")
-    if later <= now { continue }
-    if at == 0 {
-      up.push((job.number, later - now))
-    } else {
-      others.push((job.number, later - now))
-    }
-  }
-
-  copy (up + others.sorted_by(((number, rise)) => (-rise, number))).first_items(3)
-}
-
-// Plays the first towns at random, and at each prompt, looks at each job that you may offer.
-fn look_at_offers(towns: Int, look: fn(Game, Job)) {
-  for turn in turns_in_first_towns(towns, Player { bid_chance: 0.4, offer_chance: 0.1 }) {
-    for job in offerable(turn.before) { look(turn.before, job) }
-  }
-}
-
-test "an offer warns of the same rises as a plain model" {
-  var by_size = [0, 0, 0, 0], moving_in = 0, ties = 0
-  look_at_offers(60, (game, offered) => {
-    shown = warnings(game, offered)
-    expect shown == model_warnings(game, offered)
-    by_size[shown.size] += 1
-    moving_in += shown.count(((number, _)) => game.market.job(number).to == offered.from)
-    if shown.size == 3 and shown[1].1 == shown[2].1 { ties += 1 }
-  })
-
-  // Those checked had every length, equal rises, and jobs that move into the offered job's home.
-  expect by_size.all(seen => seen >= 20) and ties >= 10 and moving_in >= 10
-}
-
-// Whether none of these jobs shares a home with the offered job or with a rival's. Then no taker
-// can hold them up, or be held up by them.
-fn keep_to_themselves(game: Game, jobs: [Job], offered: Job) -> Bool {
-  game.market.sales.all(sale => {
-    theirs = sale.job
-    (theirs != offered and game.market.mover(theirs) == :you)
-      or jobs.all(job => job.to != theirs.from and job.from != theirs.to)
-  })
-}
-
-// This compares the warning with what really happens, and knows nothing of how it's worked out.
-test "where the taker's timing can't matter, a handover brings just the rises that you were told of" {
-  var told = 0, spared = 0
-  look_at_offers(100, (game, offered) => {
-    var handed_over = copy game
-    if handed_over.offer(offered, Int.max_value()).winner == :you { return }
-    kept = handed_over.market.day.route(:you).map(stop => stop.job)
-    shown = warnings(game, offered)
-    for at, job in game.market.unsold() {
-      if not keep_to_themselves(game, kept + [job], offered) { continue }
-      was = listed_cost(game, job.number) else continue
-      rise = (listed_cost(handed_over, job.number) else panic("it still has a quote")) - was
-      if shown.first_where(((number, _)) => number == job.number) is some((_, warned)) {
-        expect warned == rise
-        told += 1
-      } else if rise > 0 {
-        // Only a later job may go unnamed, and only when the line is full of worse news.
-        expect at > 0 and shown.size == 3 and rise <= shown[2].1
-      } else {
-        spared += 1
-      }
-    }
-  })
-
-  expect told >= 100 and spared >= 100
 }
