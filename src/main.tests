@@ -5,12 +5,11 @@ import ./screens/help { help }
 import ./screens/job_list { job_list }
 import ./screens/job_offer { job_offer }
 import ./screens/job_quote { job_quote, next_job }
+import ./screens/openings { opening }
 import ./screens/score { score }
 import ./timetable { timetable }
 import ./testing/printed { squeezed_lines }
-import ./testing/sessions {
-  give_a_job, job_after, mistakes, prompt_for, prompt_with_offer, reply_in_town, stuck_in_town_72,
-}
+import ./testing/sessions { job_after, mistakes, prompt_for, prompt_with_offer, reply_in_town }
 
 // Every test that types at the game begins with this.
 pub fn with_game(scene: fn()) { scenarios.run(main, autostart: false, scene) }
@@ -96,26 +95,6 @@ test "a mistake doesn't use up the bid, and the end of the input ends the game" 
   })
 }
 
-test "the rivals' bids don't depend on yours, and matching the lower one is a tie" with scenarios {
-  with_game(() => {
-    opened = run_command("--seed 1", input: "pass").stdout.cut_text("You passed").1 else ""
-    rivals = opened.lines()[0]
-    lowest = rivals.split('$')
-        .filter_map(part => part.split_in(ascii_set(",.")).first()?.to_int())
-        .min()
-      else panic("both rivals bid")
-    for (bid, outcome) in [
-      (lowest - 1, "You win job 1."),
-      (lowest, "You win job 1 by the tie order."),
-    ] {
-      expect run_command("--seed 1", input: "{bid}").stdout
-        .contains("You ${bid}{rivals}\n{outcome}\n")
-    }
-
-    expect not run_command("--seed 1", input: "{lowest + 1}").stdout.contains("You win")
-  })
-}
-
 // This ties the program's output to the screens that are proved to keep the rivals' secrets.
 test "a whole game prints the screens that are asked for, and opens the books last" with scenarios {
   var game = Game.new(7), input = ""
@@ -142,7 +121,7 @@ test "a whole game prints the screens that are asked for, and opens the books la
     input += (bid.map(amount => "{amount}") else "pass") + "\n"
     before = game
     sale = game.bid(bid)
-    expected += screens.prompt(before) + screens.opening(before, game, sale) + "\n"
+    expected += screens.prompt(before) + opening(before, game, sale) + "\n"
   }
 
   expected += report.moving_day(game)
@@ -234,127 +213,6 @@ test "a rival's route is shown as yours is, with no stars and no profit" with sc
              6  C2  14:36        home
       {prompt_with_offer(5)}
       """
-  })
-}
-
-// Returns the opening of an offer's bids, which comes before the blank line.
-fn offer_in_town(seed: u64, earlier: Str, line: Str) -> List<Text> {
-  reply_in_town(seed, earlier, line).cut_text("\n\n--- Job ").0.lines().map(each => "{each}")
-}
-
-test "a rival takes over a job, and the one that's up for bids is shown afresh" with scenarios {
-  with_game(() => {
-    expect offer_in_town(4, "100\noffer 1\n", "offer 1 150") == [
-      "The bids: You $150, Ox $132, Swift $101.",
-      "Swift takes over job 1.",
-      "You make $91 on it, so your profit stands at -$1.",
-    ]
-
-    expect job_after(4, "", "100").contains("Your extra cost is $120 (")
-    shown = job_after(4, "100\n", "offer 1 150")
-    expect shown.starts_with("--- Job 2 of 12 ---\n")
-      and shown.contains("Your extra cost is $192 (")
-    expect shown.ends_with("Tie order: You, Ox, Swift.\n" + prompt_for(2))
-    for line in ["offer 1", "offer 1 150"] {
-      expect reply_in_town(4, "100\noffer 1 150\n", line) == "Job 1 isn't yours.\n" + prompt_for(2)
-    }
-  })
-}
-
-test "an offered job still counts as yours in the tie order" with scenarios {
-  with_game(() => {
-    expect offer_in_town(4, "100\n", "OFFER 1 $101")[1]
-      == "Swift takes over job 1 by the tie order."
-  })
-}
-
-test "a job that you keep can't be offered again, and the game goes on as before" with scenarios {
-  with_game(() => {
-    expect offer_in_town(4, "100\n", "offer 1 100")
-      == ["The bids: You $100, Ox $132, Swift $101.", "You keep job 1."]
-    expect job_after(4, "100\n", "offer 1 100")
-      == job_after(4, "", "100").replace(prompt_with_offer(2), prompt_for(2))
-
-    kept = "100\noffer 1 100\n"
-    for line in ["offer 1", "offer 1 500"] {
-      expect reply_in_town(4, kept, line) == "Job 1 has been offered already.\n" + prompt_for(2)
-    }
-
-    expect reply_in_town(4, kept, "offer 2 50") == "Job 2 isn't yours.\n" + prompt_for(2)
-    for line in ["offer", "offer 13", "offer 2 -5", "offer 1 pass", "offer 1 2 3"] {
-      expect reply_in_town(4, kept, line) == give_a_job + prompt_for(2)
-    }
-
-    rest = "jobs\nquote 1\n" + "pass\n".repeat(11)
-    expect reply_in_town(4, kept, rest) == reply_in_town(4, "100\n", rest).replace(" offer N,", "")
-  })
-}
-
-test "a handover that spares a rival its fine credits you with it" with scenarios {
-  with_game(() => {
-    expect offer_in_town(30, "0\n0\npass\n", "offer 1 400") == [
-      "The bids: You $400, Ox $114, Swift $139.",
-      "Ox takes over job 1.",
-      "You make $330 on it, so your profit stands at -$94.",
-    ]
-
-    expect reply_in_town(30, "0\n0\npass\noffer 1 400\n", "route swift")
-      .contains("-11:54  unload 3 Chen       0\n")
-  })
-}
-
-test "a rival whose cost is below $0 bids no less than $0" with scenarios {
-  with_game(() => {
-    expect offer_in_town(30, "0\n0\npass\n", "offer 2 0") == [
-      "The bids: You $0, Ox $8, Swift $0.",
-      "Swift takes over job 2 by the tie order.",
-      "You make $298 on it, so your profit stands at -$126.",
-    ]
-  })
-}
-
-test "a taker that loads the job later pays for holding you up" with scenarios {
-  with_game(() => {
-    expect reply_in_town(18, "0\n0\npass\n", "offer 1").starts_with("Without job 1 you save $250 (")
-    expect offer_in_town(18, "0\n0\npass\n", "offer 1 249") == [
-      "The bids: You $249, Ox $243, Swift $307.",
-      "Ox takes over job 1.",
-      "You make $7 on it, so your profit stands at -$387.",
-      "Its new route holds you up, so it pays $62 of your fines.",
-    ]
-
-    route = reply_in_town(18, "0\n0\npass\noffer 1 249\n", "route")
-    expect route.lines()
-      .any(line => line.contains("-13:46  unload 2 ") and line.ends_with("31 min late"))
-  })
-}
-
-test "a taker that lowers your fines is credited with them, and you're told nothing"
-    with scenarios {
-  with_game(() => {
-    expect offer_in_town(100, "0\n0\n0\n", "offer 1 1000") == [
-      "The bids: You $1,000, Ox $192, Swift $199.",
-      "Ox takes over job 1.",
-      "You lose $30 on it, so your profit stands at -$530.",
-    ]
-
-    handed_over = "0\n0\n0\noffer 1 1000\n"
-    expect reply_in_town(100, handed_over, "route")
-      .contains("  14:04-14:12  unload 2 Baptiste       0\n")
-
-    played = run_command("--seed 100", input: handed_over + "pass\n".repeat(9)).stdout
-    lines = squeezed_lines(played)
-    expect lines.has("Holdups -$26 $26 $0") and lines.has("Profit -$530 $186 $103")
-  })
-}
-
-test "a rival that can't fit an offered job passes" with scenarios {
-  with_game(() => {
-    opened = offer_in_town(44, "pass\n0\npass\n", "offer 2 150")
-    expect opened[0] == "The bids: You $150, Ox $134, Swift passed."
-    expect opened[2].starts_with("You make $34 on it, ")
-    expect offer_in_town(72, stuck_in_town_72, "offer 2 500")
-      == ["The bids: You $500, Ox passed, Swift passed.", "You keep job 2."]
   })
 }
 

@@ -6,6 +6,7 @@ import ./report
 import ./screens
 import ./screens/job_offer { refused }
 import ./screens/job_quote { next_job }
+import ./screens/openings { offer_opening, opening }
 import ./town { JobNumber }
 
 // Returns what to print, or none if the player quits.
@@ -56,7 +57,7 @@ fn place_bid(edit game: Game, bid: Bid?) -> Text {
   before = game
   sale = game.bid(bid)
   next = if game.is_over() { report.moving_day(game) } else { next_job(game) }
-  screens.opening(before, game, sale) + "\n" + next
+  opening(before, game, sale) + "\n" + next
 }
 
 fn make_offer(edit game: Game, number: JobNumber, most: Bid) -> Text {
@@ -65,7 +66,7 @@ fn make_offer(edit game: Game, number: JobNumber, most: Bid) -> Text {
 
   before = game
   sale = game.offer(job, most)
-  screens.offer_opening(before, game, sale) + "\n" + next_job(game)
+  offer_opening(before, game, sale) + "\n" + next_job(game)
 }
 
 // Types the same line in two games that differ only in the rivals' secrets. If the bidding goes on,

@@ -1,6 +1,5 @@
 // What the player reads while the bidding goes on.
 import ./commands { Screen }
-import ./costs { fines }
 import ./firms { Firm }
 import ./game { Game, look_alike }
 import ./market { Sale }
@@ -9,11 +8,12 @@ import ./screens/help { help }
 import ./screens/job_list { job_list }
 import ./screens/job_offer { job_offer }
 import ./screens/job_quote { job_quote, next_job }
+import ./screens/openings { offer_opening, opening }
 import ./screens/score { score }
 import ./street_map { street_map }
 import ./timetable { timetable }
 import ./town { job_count, wagon_capacity }
-import ./words { address, does, dollars }
+import ./words { address, dollars }
 
 pub fn greeting(game: Game) -> Text { welcome(game) + "\n" + next_job(game) }
 
@@ -58,48 +58,6 @@ pub fn prompt(game: Game) -> Text {
   market = game.market
   offer = if market.sales.any(sale => market.refusal(sale.job) is none) { " offer N," } else { "" }
   "Your bid for job {market.unsold()[0].number}? (dollars, pass, jobs, quote N,{offer} route, map, help)\n"
-}
-
-// Opens the bids. `before` is the game as it was when they were made.
-pub fn opening(before: Game, after: Game, sale: Sale) -> Text {
-  outcome = if sale.winner == :you {
-    your_gain(before, after)
-  } else {
-    fines_paid(after.market.holdups.you - before.market.holdups.you)
-  }
-
-  opened_bids(sale, does(sale.winner, "win")) + outcome
-}
-
-// Opens the bids for a job that you offered.
-pub fn offer_opening(before: Game, after: Game, sale: Sale) -> Text {
-  if sale.winner == :you { return opened_bids(sale, "You keep") }
-
-  supposed = before.preview_offer(sale.job).day
-  opened_bids(sale, "{sale.winner.title} takes over")
-    + your_gain(before, after)
-    + fines_paid(fines(after.market.day, :you) - fines(supposed, :you))
-}
-
-fn opened_bids(sale: Sale, winner_gets: Str) -> Text {
-  bids = Firm.all.map(firm => "{firm.title} {sale.bids.of(firm).map(dollars) else "passed"}")
-  is_tied = sale.winner.rivals().any(firm => sale.bids.of(firm) == sale.price)
-  "The bids: {bids.join(", ")}.\n{winner_gets} job {sale.job.number}"
-    + if is_tied { " by the tie order.\n" } else { ".\n" }
-}
-
-fn your_gain(before: Game, after: Game) -> Text {
-  change = after.profit(:you) - before.profit(:you)
-  "You {if change < 0 { "lose" } else { "make" }} {dollars(change.abs())} on it,"
-    + " so your profit stands at {dollars(after.profit(:you))}.\n"
-}
-
-fn fines_paid(owed: Int) -> Text {
-  if owed > 0 {
-    "Its new route holds you up, so it pays {dollars(owed)} of your fines.\n"
-  } else {
-    ""
-  }
 }
 
 // Nothing that the player is shown during the bidding depends on the rivals' secrets. main.stet
