@@ -1,61 +1,15 @@
+import server/scenarios { run_command }
+import ./main { with_game }
 import ./market { Sale }
 import ./town { Place, Town }
 import ./testing/games { Player, game_after, random_turns }
 import ./testing/printed { blocks_apart, minutes_in, number_in, squeezed_lines }
 import ./testing/towns { at, day_of, move, waiting_town }
 
-test "the diary tells the firms' day in order, with empty miles, waits and fines" {
-  town = Town { jobs: waiting_town().jobs + [move(3, "C4", "C2")] }
-  expect diary(day_of(town, "+2 -2", "+3 +1 -1 -3")) == """
-    08:08-08:12  You load Baptiste at E3 after 2 empty miles.
-    08:08-08:12  Ox loads Chen at C4 after 2 empty miles.
-    08:16-10:08  You wait outside E4 until it's emptied.
-    10:00-10:08  Ox loads Abbott at E4, making 3 rooms aboard.
-    10:08-10:12  You move Baptiste into E4, 12 min LATE: a $24 fine.
-    10:16        You get back to the yard after 1 empty mile.
-    10:36-10:44  Ox moves Abbott into A1.
-    10:56-11:00  Ox moves Chen into C2.
-    11:00        Ox gets back to the yard.
-
-    """
-}
-
-test "firms with the same profit share the day" {
-  game = game_after(1, [some(0); 12])
-  expect moving_day(game).ends_with("\nOx and Swift share the day, with $0 each.\n")
-}
-
-test "every way that the day can end is told in plain English" {
-  endings: List<(List<Firm>, Text)> = [
-    ([:you], "You take the day, with a profit of $5."),
-    ([:ox], "Ox takes the day, with a profit of $5."),
-    ([:swift], "Swift takes the day, with a profit of $5."),
-    ([:you, :ox], "You and Ox share the day, with $5 each."),
-    ([:you, :swift], "You and Swift share the day, with $5 each."),
-    ([:ox, :swift], "Ox and Swift share the day, with $5 each."),
-    ([:you, :ox, :swift], "You, Ox and Swift share the day, with $5 each."),
-  ]
-
-  for (leaders, sentence) in endings { expect verdict(leaders, "$5") == sentence }
-}
-
 // Returns the three figures on the line that has this title.
 fn figures(text: Str, title: Str) -> List<Int> {
   line = text.lines().first_where(each => each.starts_with(title)) else panic("no {title}")
   line.replace("$", "").replace(",", "").words().filter_map(word => word.to_int())
-}
-
-test "the printed books add up" (seed: u64, markups: [i8; 12]) {
-  var game = Game.new(seed)
-  for markup in markups { _ = game.bid(max(game.next_quote(:you).cost() + markup, 0)) }
-  text = books(game)
-  expect figures(text, "Jobs").sum() == 12 and figures(text, "Holdups").sum() == 0
-  for firm in 0..3 {
-    expect figures(text, "Driving")[firm]
-      == -figures(text, "Miles")[firm] * figures(text, "Rate")[firm]
-    expect figures(text, "Profit")[firm]
-      == ["Fees", "Driving", "Late fines", "Holdups"].sum(title => figures(text, title)[firm])
-  }
 }
 
 // What an onlooker counts for one wagon.
@@ -116,6 +70,74 @@ fn follow_diary(text: Str, game: Game, movers: [Firm]) -> List<Tally> {
   tallies
 }
 
+test "the diary tells the firms' day in order, with empty miles, waits and fines" {
+  town = Town { jobs: waiting_town().jobs + [move(3, "C4", "C2")] }
+  expect diary(day_of(town, "+2 -2", "+3 +1 -1 -3")) == """
+    08:08-08:12  You load Baptiste at E3 after 2 empty miles.
+    08:08-08:12  Ox loads Chen at C4 after 2 empty miles.
+    08:16-10:08  You wait outside E4 until it's emptied.
+    10:00-10:08  Ox loads Abbott at E4, making 3 rooms aboard.
+    10:08-10:12  You move Baptiste into E4, 12 min LATE: a $24 fine.
+    10:16        You get back to the yard after 1 empty mile.
+    10:36-10:44  Ox moves Abbott into A1.
+    10:56-11:00  Ox moves Chen into C2.
+    11:00        Ox gets back to the yard.
+
+    """
+}
+
+test "the diary stays in order past midnight" with scenarios {
+  with_game(() => {
+    expect run_command("--seed 47", input: "0\n".repeat(12)).stdout.contains("""
+      23:52-24:12  You move Kowal into A6, 747 min LATE: a $1,494 fine.
+      24:40-25:04  You load Ito at H6 after 7 empty miles.
+      25:40-26:04  You move Ito into D1, 634 min LATE: a $1,268 fine.
+      26:24        You get back to the yard after 5 empty miles.
+
+      What each job
+      """)
+  })
+}
+
+test "firms with the same profit share the day" {
+  game = game_after(1, [some(0); 12])
+  expect moving_day(game).ends_with("\nOx and Swift share the day, with $0 each.\n")
+}
+
+test "a tie of all three firms is written as a list" with scenarios {
+  with_game(() => {
+    expect run_command("--seed 542", input: "pass\n".repeat(11) + "228\n").stdout
+      .ends_with("\nYou, Ox and Swift share the day, with $108 each.\n")
+  })
+}
+
+test "every way that the day can end is told in plain English" {
+  endings: List<(List<Firm>, Text)> = [
+    ([:you], "You take the day, with a profit of $5."),
+    ([:ox], "Ox takes the day, with a profit of $5."),
+    ([:swift], "Swift takes the day, with a profit of $5."),
+    ([:you, :ox], "You and Ox share the day, with $5 each."),
+    ([:you, :swift], "You and Swift share the day, with $5 each."),
+    ([:ox, :swift], "Ox and Swift share the day, with $5 each."),
+    ([:you, :ox, :swift], "You, Ox and Swift share the day, with $5 each."),
+  ]
+
+  for (leaders, sentence) in endings { expect verdict(leaders, "$5") == sentence }
+}
+
+test "the printed books add up" (seed: u64, markups: [i8; 12]) {
+  var game = Game.new(seed)
+  for markup in markups { _ = game.bid(max(game.next_quote(:you).cost() + markup, 0)) }
+  text = books(game)
+  expect figures(text, "Jobs").sum() == 12 and figures(text, "Holdups").sum() == 0
+  for firm in 0..3 {
+    expect figures(text, "Driving")[firm]
+      == -figures(text, "Miles")[firm] * figures(text, "Rate")[firm]
+    expect figures(text, "Profit")[firm]
+      == ["Fees", "Driving", "Late fines", "Holdups"].sum(title => figures(text, title)[firm])
+  }
+}
+
 test "the printed day keeps the rules, and each firm's books are those of its own wagon" (
   seed: u64,
   markups: [i8; 12],
@@ -164,6 +186,29 @@ test "the true costs that are printed are each firm's own quotes, and explain it
   expect printed[0] == "Job Family Price You Ox Swift"
   expect printed[1..13] == rows.map(cells => cells.join(" "))
   expect figures(text, "Profit") == profits
+}
+
+test "a handover is listed after the true costs, and has a row in the books" with scenarios {
+  with_game(() => {
+    played = run_command("--seed 4", input: "100\noffer 1 150\n" + "pass\n".repeat(11)).stdout
+    lines = squeezed_lines(played.cut_text("(* won it):\n").1 else "")
+    expect lines[1].starts_with("1 Abbott $100 *$192 ")
+    expect lines[13..17] == [
+      "Swift took over job 1 for $101. It saved you $192, and cost Swift $54.",
+      "",
+      "The books You Ox Swift",
+      "Jobs 0 7 5",
+    ]
+
+    expect lines[20..26] == [
+      "Fees $100 $730 $543",
+      "Farmed out -$101 $0 $101",
+      "Driving $0 -$384 -$396",
+      "Late fines $0 $0 -$68",
+      "Holdups $0 $0 $0",
+      "Profit -$1 $346 $180",
+    ]
+  })
 }
 
 test "the fines that a handover spares a rival, or adds to yours, go under Holdups" {
