@@ -1,6 +1,4 @@
 // What `offer N` shows, before you make the offer.
-// Shows what you'd save by handing a job over, what that would make dearer, and what the rivals are
-// guessed to make of it.
 import /src/cost_changes { CostChange, rises }
 import /src/firms { Firm }
 import /src/game { Game }
@@ -9,6 +7,8 @@ import /src/timetable { timetable }
 import /src/town { Job, JobNumber }
 import /src/words { dollars, itemized }
 
+// Shows what you'd save by handing a job over, what that would make dearer, and what the rivals are
+// guessed to make of it.
 pub fn job_offer(game: Game, number: JobNumber) -> Text {
   job = game.market.job(number)
   if game.market.refusal(job) is some(reason) { return refused(job, reason) }

@@ -1,5 +1,4 @@
 // Presents a job with its quote and the route behind it, when it's up for bids or on `quote N`.
-// Presents the job that's up for bids.
 import /src/auction { tie_order }
 import /src/cost_changes { falls }
 import /src/firms { Firm }
@@ -11,6 +10,7 @@ import /src/timetable { timetable }
 import /src/town { Job, JobNumber, job_count }
 import /src/words { address, clock, dollars, household, itemized, mention }
 
+// Presents the job that's up for bids.
 pub fn next_job(game: Game) -> Text {
   job = game.market.unsold()[0]
   var text = "--- Job {job.number} of {job_count} ---\n"

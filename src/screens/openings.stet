@@ -1,11 +1,11 @@
 // Opens the bids of a sale or an offer, and says what came of them.
-// Opens the bids. `before` is the game as it was when they were made.
 import /src/costs { fines }
 import /src/firms { Firm }
 import /src/game { Game }
 import /src/market { Sale }
 import /src/words { does, dollars }
 
+// Opens the bids. `before` is the game as it was when they were made.
 pub fn opening(before: Game, after: Game, sale: Sale) -> Text {
   outcome = if sale.winner == :you {
     your_gain(before, after)
