@@ -1,9 +1,8 @@
-// What the player reads while the bidding goes on.
+// What the player reads while the bidding goes on. The larger screens each have a file in screens/.
 import ./commands { Screen }
 import ./firms { Firm }
 import ./game { Game, look_alike }
 import ./market { Sale }
-import ./quotes { quote }
 import ./screens/help { help }
 import ./screens/job_list { job_list }
 import ./screens/job_offer { job_offer }
@@ -14,6 +13,8 @@ import ./street_map { street_map }
 import ./timetable { timetable }
 import ./town { job_count, wagon_capacity }
 import ./words { address, dollars }
+
+part proofs/screens
 
 pub fn greeting(game: Game) -> Text { welcome(game) + "\n" + next_job(game) }
 
@@ -58,21 +59,4 @@ pub fn prompt(game: Game) -> Text {
   market = game.market
   offer = if market.sales.any(sale => market.refusal(sale.job) is none) { " offer N," } else { "" }
   "Your bid for job {market.unsold()[0].number}? (dollars, pass, jobs, quote N,{offer} route, map, help)\n"
-}
-
-// Nothing that the player is shown during the bidding depends on the rivals' secrets. main.stet
-// claims that the greeting and the prompt are all that's printed outside a reply or the farewell.
-pub proof fn screens_keep_secrets(a: Game, b: Game, screen: Screen) {
-  require look_alike(a, b, :you)
-  claim greeting(a) == greeting(b)
-  claim next_job(a) == next_job(b)
-  claim show(a, screen) == show(b, screen)
-  claim prompt(a) == prompt(b)
-}
-
-// The opening of the bids gives away no more than the bids and the routes.
-pub proof fn opening_keeps_secrets(a: Game, a_after: Game, b: Game, b_after: Game, sale: Sale) {
-  require look_alike(a, b, :you), look_alike(a_after, b_after, :you)
-  claim opening(a, a_after, sale) == opening(b, b_after, sale)
-  claim offer_opening(a, a_after, sale) == offer_opening(b, b_after, sale)
 }
