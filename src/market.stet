@@ -5,8 +5,7 @@
 import ./auction { Bid, Bids, lowest_bid }
 import ./costs { Rate, fines, miles, same_route_same_miles }
 import ./day {
-  Day, Stop, Work, can_leave_out, gets_emptied, gets_loaded, leaves_out, other_stops, rooms_after,
-  rooms_on,
+  Day, Stop, Work, gets_emptied, gets_loaded, leaves_out, other_stops, rooms_after, rooms_on,
 }
 import ./firms { ByFirm, Firm }
 import ./offers { OfferPreview }

@@ -1,6 +1,6 @@
 // Prices a job by fitting it into a wagon's route.
 import ./costs { Rate, fines, miles }
-import ./day { Day, Route, Stop, goes_on_to, is_free_for, is_set_in, run }
+import ./day { Day, Stop, goes_on_to, is_free_for, is_set_in, run }
 import ./firms { Firm }
 import ./holdups { Holdup, holdups }
 import ./town { Job }
