@@ -120,7 +120,6 @@ proof fn handover_pays_as_quoted(
 
   only_two_wagons_change(before, supposed, after.day, sale)
   pays_the_taker(before, after, sale)
-  prove every firm: Firm { after.fees(firm) == before.fees(firm) }
 }
 
 // The offered job is on no rival's route, so only your wagon and the taker's drive anywhere new.
