@@ -71,7 +71,7 @@ nothing.
 
 | Type | To |
 |-|-|
-| `120` | bid $120 for the job that's up. A bid is in whole dollars, from 0 up, and may be below cost. |
+| `120` | bid $120 for the job that's up. Any whole number from 0 up will do, even below cost. |
 | `pass` or `p` | leave this job to the rivals, who always bid for it. |
 | `jobs` or `j` | list the jobs, with who has them or what they'd cost you now. |
 | `quote 7` | see the route behind job 7's cost. |
@@ -151,9 +151,10 @@ playing. `stet test --scripts` tries the rest on examples and on random games.
 How much the rivals bid, how well they play and what the gossip makes of a bid are only tested.
 
 **Secrets.** It's proved that:
-- No rival's bid depends on yours for the same job, or on another firm's secrets, in offers too.
+- A rival's bid, even in an offer, doesn't depend on yours for the same job. Nor does it depend on
+  another firm's secrets, beyond what the earlier bids and the routes have given away.
 - Whatever you type during the bidding, nothing that you're shown depends on the rivals' secrets or
-  gives the town's number. You see only its jobs, your own rate, the opened bids and the routes.
+  on the town's number, beyond the jobs, your own rate, the opened bids and the routes.
 - No line is answered once you've quit and been told the number, though you can replay the town.
 - The gossip learns only from the opened bids and the routes. It learns nothing from an offer, and
   nothing about a firm that passes or wins.
@@ -168,8 +169,9 @@ That a random town's number is one of too many to guess from its jobs is only te
 - Wagons never wait for each other forever, and a route is refused only if it can't be driven.
 
 It's only tested that each stop is made as early as it can be, which the cheapest quote and the
-saving rely on, and so that no saving is below $0. The distance between two corners, which home each
-stop is at, the count of empty miles and that the limit is 8 rooms are only tested too.
+saving rely on, and that no saving is below $0. So are the count of empty miles, that the limit is 8
+rooms, and two things that these proofs rely on: the distance between two corners, and that a
+loading is at the old home and an unloading at the new one.
 
 **Quotes and profits.** It's proved that:
 - A quote is exactly what its route adds in miles and fines, and its holdups add up to its charge
